@@ -1,0 +1,24 @@
+// A job that's small enough to work out by hand, for the other tests to vary.
+
+pub const small_job = """
+  \{
+    "design": \{"seam_cm": 1, "hem_cm": 2, "tiers": [
+      \{"name": "flare", "shape": "circle", "degrees": 360, "segments": 4},
+      \{"name": "frill", "shape": "ruffle", "fullness": 2}
+    ]},
+    "sizes": \{"M": \{"waist_cm": 70, "depths_cm": [40, 15]}},
+    "fabrics": \{
+      "red": \{"width_cm": 140, "selvage_cm": 2, "one_way": true},
+      "gold": \{"width_cm": 150, "selvage_cm": 1, "one_way": false}
+    },
+    "orders": \{
+      "Ana": \{"colors": ["red", "gold"], "skirts": \{"M": 2}},
+      "Bia": \{"colors": ["red", "gold"], "skirts": \{"M": 1}}
+    }
+  }
+  """
+
+pub fn small_job_with(part: Str, replacement: Str) -> Text {
+  expect small_job.contains(part)
+  small_job.replace(part, replacement)
+}

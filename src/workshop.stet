@@ -1,0 +1,87 @@
+// The file that describes a job: one design, its sizes, the fabrics and the customers' orders.
+import json { Json }
+import ./units { AllowanceCm, Count, LengthCm }
+
+// How many times longer a ruffle is than the edge that it's gathered onto.
+pub type Ratio = Decimal(2)
+pub type Fullness = Ratio where 1 <= it <= 10_000_000
+
+pub data Ruffle { name: Text, fullness: Fullness }
+
+// A ring, or part of one. 360 degrees is a full circle skirt, and 720 a double one.
+pub data Circle { name: Text, degrees: Count, segments: Count }
+  where degrees <= 180 * segments, "needs a segment for every 180 degrees"
+
+pub type Tier = ruffle(Ruffle) | circle(Circle)
+pub Tier is Json { tag = :member("shape") }
+
+// The tiers go from the waist down, and each is sewn to the lower edge of the one above.
+pub data Design { seam_cm: AllowanceCm, hem_cm: AllowanceCm, tiers: List<Tier> }
+  where not tiers.is_empty(), "needs at least one tier"
+
+// Finished measurements, with a depth for each tier.
+pub data SkirtSize { waist_cm: LengthCm, depths_cm: List<LengthCm> }
+
+// There's a selvage on each edge. `one_way` has no default, since a wrong guess would spoil cloth.
+pub data Fabric { width_cm: LengthCm, selvage_cm: AllowanceCm, one_way: Bool }
+  where 2 * selvage_cm.units < width_cm.units, "has nothing left between its selvages"
+
+// A color for each tier, and how many skirts of each size.
+pub data Order { colors: List<Text>, skirts: Map<Text, Count> }
+
+// Sizes and orders are listed by name, and fabrics by color.
+pub data Workshop {
+  design: Design,
+  sizes: Map<Text, SkirtSize>,
+  fabrics: Map<Text, Fabric>,
+  orders: Map<Text, Order>,
+}
+
+pub Workshop is Json
+
+// The job can't be planned as it's written. The message tells its author what to change.
+pub data Refusal { message: Text }
+
+// In the result, each size and order covers every tier, and every name that an order uses is
+// listed.
+pub fn read(source: [u8]) -> Workshop {
+  workshop = json.decode_strict<Workshop>(source) catch e {
+    fail Refusal { message: if e.path.is_empty() { "{e}" } else { "{e.path}: {e.reason}" } }
+  }
+
+  tier_count = workshop.design.tiers.size
+  for name, size in workshop.sizes {
+    if size.depths_cm.size != tier_count {
+      fail Refusal {
+        message: "size {name} needs {tier_count.with_noun("depth")}, one for each tier",
+      }
+    }
+  }
+
+  for name, order in workshop.orders {
+    if workshop.fault_in(order) is some(fault) { fail Refusal { message: "order {name} {fault}" } }
+  }
+
+  workshop
+}
+
+fn Workshop.fault_in(self, order: Order) -> Text? {
+  tier_count = @design.tiers.size
+  if order.colors.size != tier_count {
+    return "needs {tier_count.with_noun("color")}, one for each tier"
+  }
+
+  for color in order.colors {
+    if not @fabrics.has(color) { return "uses the color {color}, which isn't in fabrics" }
+  }
+
+  for size, _ in order.skirts {
+    if not @sizes.has(size) { return "uses the size {size}, which isn't in sizes" }
+  }
+
+  none
+}
+
+pub fn Workshop.size_named(self, name: Str) -> read SkirtSize {
+  @sizes.get(name) else panic("`read` refuses an order for a size that isn't listed")
+}

@@ -1,0 +1,41 @@
+import ./samples { small_job, small_job_with }
+
+fn refusal(part: Str, replacement: Str) -> Text {
+  _ = read(small_job_with(part, replacement)) catch e { return e.message }
+  "accepted"
+}
+
+test "a job is read in the order that it's written" {
+  workshop = read(small_job)
+  expect workshop.fabrics.keys() == ["red", "gold"]
+  expect workshop.orders.keys() == ["Ana", "Bia"]
+  expect workshop.design.tiers[1] == :ruffle(Ruffle { name: "frill", fullness: 2 })
+  expect workshop.size_named("M").waist_cm.units == 700
+}
+
+test "sizes and orders have to match the rest of the job" {
+  expect refusal("[40, 15]", "[40]") == "size M needs 2 depths, one for each tier"
+  expect refusal(`["red", "gold"]`, `["red"]`) == "order Ana needs 2 colors, one for each tier"
+  expect refusal(`"gold"]`, `"Gold"]`) == "order Ana uses the color Gold, which isn't in fabrics"
+  expect refusal(`"M": 1`, `"XL": 1`) == "order Bia uses the size XL, which isn't in sizes"
+}
+
+test "impossible measurements are refused" {
+  expect refusal(`"selvage_cm": 2`, `"selvage_cm": 70`)
+    == "fabrics.red: has nothing left between its selvages"
+  expect refusal(`"segments": 4`, `"segments": 1`)
+    == "design.tiers[0]: needs a segment for every 180 degrees"
+  expect refusal(`"fullness": 2`, `"fullness": 0.9`)
+    == "design.tiers[1].fullness: must be 1 to 10000000"
+  expect refusal(`"waist_cm": 70`, `"waist_cm": 0`) == "sizes.M.waist_cm: must be 0.1 to 100000000"
+  expect refusal(`"waist_cm": 70`, `"waist_cm": 70.25`)
+    == "sizes.M.waist_cm: must have at most 1 digits after the point"
+  expect refusal(`"M": 1`, `"M": -1`) == "orders.Bia.skirts.M: must be 1 to 1000000000"
+}
+
+test "nothing is guessed or silently dropped" {
+  expect refusal(`, "one_way": true`, "") == "fabrics.red.one_way: is needed"
+  expect refusal(`"one_way": true`, `"one_way": true, "nap": true`)
+    == "fabrics.red.nap: line 8: the name at column 64 isn't allowed here"
+  expect refusal(`"Bia"`, `"Ana"`) == "orders.Ana: appears twice"
+}
