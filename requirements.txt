@@ -1,0 +1,1 @@
+# files: legacy/estimator.py
