@@ -1,6 +1,6 @@
 // The file that describes a job: one design, its sizes, the fabrics and the customers' orders.
 import json { Json }
-import ./units { AllowanceCm, Count, LengthCm }
+import ./units { AllowanceCm, Count, Length, LengthCm }
 
 // How many times longer a ruffle is than the edge that it's gathered onto.
 pub type Ratio = Decimal(2)
@@ -85,3 +85,12 @@ fn Workshop.fault_in(self, order: Order) -> Text? {
 pub fn Workshop.size_named(self, name: Str) -> read SkirtSize {
   @sizes.get(name) else panic("`read` refuses an order for a size that isn't listed")
 }
+
+pub fn Tier.title(self) -> Str {
+  match self {
+    :ruffle(ruffle) => ruffle.name
+    :circle(circle) => circle.name
+  }
+}
+
+pub fn Fabric.usable_width(self) -> Length { @width_cm.units - 2 * @selvage_cm.units }

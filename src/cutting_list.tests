@@ -1,0 +1,53 @@
+import ./samples { small_job, small_job_with }
+
+fn cuts_in(source: Str, color: Str) -> List<Cut> {
+  job = workshop.read(source)
+  for_fabric(job, color, job.fabrics.get(color) else panic("the job has that color"))
+}
+
+fn summary(source: Str, color: Str) -> List<Text> {
+  cuts_in(source, color).map(cut => {
+    "{cut.count} {cut.label()} {cut.piece.width}x{cut.piece.length}"
+  })
+}
+
+test "segments are pooled across orders, with a seam allowance below them" {
+  expect cuts_in(small_job, "red") == [
+    Cut {
+      size: "M",
+      tier: "flare",
+      piece: Piece { shape: :segment(615), width: 752, length: 457 },
+      count: 12,
+      shares: [Share { order: "Ana", pieces: 8 }, Share { order: "Bia", pieces: 4 }],
+    },
+  ]
+}
+
+// The flare's lower edge is 321.4 cm, so the frill is 642.8: four spans of 146, and 58.8.
+test "a ruffle gathers onto the tier above, and the last tier gets the hem" {
+  expect summary(small_job, "gold") == ["12 M frill 1480x180", "3 M frill 608x180"]
+}
+
+test "strips are as wide as the fabric that they're cut from" {
+  job = small_job_with(`["red", "gold"], "skirts": {"M": 1}`, `["gold", "red"], "skirts": {"M": 1}`)
+  expect summary(job, "red") == ["8 M flare 752x457", "4 M frill 1360x180", "1 M frill 1088x180"]
+  expect summary(job, "gold") == ["8 M frill 1480x180", "2 M frill 608x180", "4 M flare 752x457"]
+}
+
+test "a color that nobody ordered has no pieces" {
+  expect cuts_in(small_job_with(`"gold"]`, `"red"]`), "gold") == []
+}
+
+test "a tier that can't be cut or counted is refused by name" {
+  expect cuts_in(small_job_with(`"width_cm": 150`, `"width_cm": 4`), "gold") fails Refusal {
+    message: "the M frill in gold can't be cut, since its joining seams take up the whole usable width",
+  }
+
+  expect cuts_in(small_job_with(`"fullness": 2`, `"fullness": 1000000`), "gold") fails Refusal {
+    message: "the M frill in gold would be over 1,000 km long",
+  }
+
+  expect cuts_in(small_job_with(`"M": 2`, `"M": 250000000`), "red") fails Refusal {
+    message: "the M flare in red would take over a billion pieces",
+  }
+}
