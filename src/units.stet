@@ -7,6 +7,9 @@ pub type Length = Int where 1 <= it <= largest
 pub type Allowance = Int where 0 <= it <= largest
 pub type Count = Int where 1 <= it <= largest
 
+// All the cloth of one color. Up to here, the old estimator's floats still count every millimeter.
+pub type Total = Int where 0 <= it <= 1_000_000_000_000_000
+
 pub type Centimeters = Decimal(1)
 pub type LengthCm = Centimeters where 0.1 <= it <= 100_000_000
 pub type AllowanceCm = Centimeters where 0 <= it <= 100_000_000
