@@ -3,32 +3,72 @@
 import ./cutting_list { Cut, Piece }
 import ./units { Count, Length, Total }
 
+pub data Cloth { usable_width: Length, is_one_way: Bool }
+
+// Head to tail, the first piece is upright, the second is given a half turn, and so on.
+pub type Facing = upright | head_to_tail | sideways
+
 // `count` pieces side by side. `cut` is their position in the cutting list.
-pub data Group { cut: Size, piece: Piece, count: Count }
+pub data Group { cut: Size, piece: Piece, facing: Facing, count: Count }
 
 // `count` alike rows, one after another, that each take `length` of cloth and hold all of `groups`.
 pub data Rows { count: Count, length: Length, groups: List<Group> }
 
-// The piece at this position in the cutting list doesn't fit across the fabric.
+// The piece at this position in the cutting list doesn't fit across the fabric in any way that it
+// may face.
 pub data TooWide { cut: Size }
 
-pub fn Group.length(self) -> Length { @piece.length }
+// What each piece takes along the fabric.
+pub fn Group.length(self) -> Length {
+  if @facing is :sideways { @piece.width } else { @piece.length }
+}
 
-pub fn Group.width(self) -> Int { @count * @piece.width }
+// What the first piece takes across the fabric.
+fn Group.first_width(self) -> Length {
+  if @facing is :sideways { @piece.length } else { @piece.width }
+}
+
+// What each later piece adds to that.
+fn Group.pitch(self) -> Length {
+  if @facing is :head_to_tail and @piece.shape is :segment(pitch) { pitch } else { @first_width() }
+}
+
+fn Group.width(self) -> Int { @first_width() + (@count - 1) * @pitch() }
 
 // How many of the group's pieces fit side by side in `room`.
-fn Group.fitting(self, room: Size) -> Size { min(@count, room / @piece.width) }
+fn Group.fitting(self, room: Size) -> Size {
+  if @first_width() > room { return 0 }
+  min(@count, 1 + (room - @first_width()) / @pitch())
+}
 
-pub fn lay_out(cuts: [Cut], usable_width: Length) -> List<Rows> {
-  var waiting = List<Group>()
-  for index, cut in cuts {
-    if cut.piece.width > usable_width { fail TooWide { cut: index } }
-    waiting.push(Group { cut: index, piece: cut.piece, count: cut.count })
+// A turned strip would catch the light differently from the rest of its ruffle.
+fn may_turn(piece: Piece, cloth: Cloth) -> Bool {
+  not cloth.is_one_way and piece.shape is :segment(_)
+}
+
+// Faces a cut's pieces whichever way would take the least cloth in rows of their own. On a tie,
+// they aren't turned. Returns none if they don't fit at all.
+fn face(index: Size, cut: Cut, cloth: Cloth) -> Group? {
+  upright = Group { cut: index, piece: cut.piece, facing: :upright, count: cut.count }
+  var choices: List<Group> = [upright]
+  if may_turn(cut.piece, cloth) {
+    choices.push(Group { ..upright, facing: :head_to_tail })
+    choices.push(Group { ..upright, facing: :sideways })
   }
 
-  waiting.sort_by(group => (-group.length(), -group.piece.width))
+  choices.retain(group => group.first_width() <= cloth.usable_width)
+  choices.min_by(group => group.count.ceil_div(group.fitting(cloth.usable_width)) * group.length())
+}
+
+pub fn lay_out(cuts: [Cut], cloth: Cloth) -> List<Rows> {
+  var waiting = List<Group>()
+  for index, cut in cuts {
+    waiting.push(face(index, cut, cloth) else fail TooWide { cut: index })
+  }
+
+  waiting.sort_by(group => (-group.length(), -group.first_width()))
   var plan = List<Rows>()
-  while not waiting.is_empty() { plan.push(take_rows(edit waiting, usable_width)) }
+  while not waiting.is_empty() { plan.push(take_rows(edit waiting, cloth.usable_width)) }
   plan
 }
 

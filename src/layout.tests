@@ -2,6 +2,19 @@ fn strips(count: Count, width: Length, length: Length) -> Cut {
   Cut { size: "M", tier: "frill", piece: Piece { shape: :strip, width, length }, count, shares: [] }
 }
 
+fn segments(count: Count, width: Length, length: Length, pitch: Length) -> Cut {
+  piece = Piece { shape: :segment(pitch), width, length }
+  Cut { size: "M", tier: "flare", piece, count, shares: [] }
+}
+
+fn plain(usable_width: Length) -> Cloth { Cloth { usable_width, is_one_way: false } }
+
+fn one_way(usable_width: Length) -> Cloth { Cloth { usable_width, is_one_way: true } }
+
+fn facings(plan: [Rows]) -> List<Facing> {
+  plan.flat_map(rows => rows.groups.map(group => group.facing))
+}
+
 // Lists every row, as the cutting list position of each piece in it.
 fn each_row(plan: [Rows]) -> List<List<Size>> {
   plan.flat_map(rows => {
@@ -10,27 +23,48 @@ fn each_row(plan: [Rows]) -> List<List<Size>> {
 }
 
 test "short pieces fill the gaps beside long ones" {
-  plan = lay_out([strips(3, 300, 100), strips(5, 600, 400)], 1500)
+  plan = lay_out([strips(3, 300, 100), strips(5, 600, 400)], plain(1500))
   expect each_row(plan) == [[1, 1, 0], [1, 1, 0], [1, 0]]
   expect plan.map(rows => rows.count) == [2, 1]
   expect total_length(plan) == 1200
 }
 
 test "a piece may take the whole usable width, but no more" {
-  expect each_row(lay_out([strips(2, 1500, 100)], 1500)) == [[0], [0]]
-  expect lay_out([strips(2, 1500, 100), strips(1, 1501, 100)], 1500) fails TooWide { cut: 1 }
+  expect each_row(lay_out([strips(2, 1500, 100)], plain(1500))) == [[0], [0]]
+  expect lay_out([strips(2, 1500, 100), strips(1, 1501, 100)], plain(1500)) fails TooWide { cut: 1 }
 }
 
 test "no pieces take no cloth" {
-  expect lay_out([], 1500) == []
+  expect lay_out([], plain(1500)) == []
   expect total_length([]) == 0
 }
 
 test "a billion pieces are counted, and not listed" {
-  plan = lay_out([strips(1_000_000_000, 500, 100)], 1500)
+  plan = lay_out([strips(1_000_000_000, 500, 100)], plain(1500))
   expect plan.map(rows => rows.count) == [333_333_333, 1]
   expect total_length(plan) == 33_333_333_400
-  expect total_length(lay_out([strips(1_000_000_000, 1500, 1_000_000_000)], 1500)) is none
+  expect total_length(lay_out([strips(1_000_000_000, 1500, 1_000_000_000)], plain(1500))) is none
+}
+
+test "segments nest head to tail, except on one-way fabric" {
+  cuts = [segments(12, 752, 457, 615)]
+  expect facings(lay_out(cuts, plain(1367))) == [:head_to_tail]
+  expect total_length(lay_out(cuts, plain(1367))) == 6 * 457
+  expect facings(lay_out(cuts, one_way(1367))) == [:upright]
+  expect total_length(lay_out(cuts, one_way(1367))) == 12 * 457
+}
+
+test "a wide segment lies sideways, except on one-way fabric" {
+  cuts = [segments(4, 1600, 700, 1600)]
+  expect facings(lay_out(cuts, plain(1480))) == [:sideways]
+  expect total_length(lay_out(cuts, plain(1480))) == 2 * 1600
+  expect lay_out(cuts, one_way(1480)) fails TooWide { cut: 0 }
+  expect lay_out(cuts, plain(699)) fails TooWide { cut: 0 }
+}
+
+test "segments aren't turned for nothing, and strips aren't turned at all" {
+  expect facings(lay_out([segments(4, 700, 700, 600)], plain(1480))) == [:upright]
+  expect facings(lay_out([strips(10, 800, 100)], plain(1480))) == [:upright]
 }
 
 type Few = Int where 1 <= it <= 12
@@ -54,7 +88,7 @@ fn first_fit(cuts: [Cut], usable_width: Int) -> List<List<Size>> {
 
 test "the rows are those of placing one piece at a time" (kinds: List<(Few, Few, Few)>) {
   cuts = kinds.map(((count, width, length)) => strips(count, width, length))
-  plan = lay_out(cuts, 12)
+  plan = lay_out(cuts, plain(12))
   expected = first_fit(cuts, 12)
   expect each_row(plan) == expected
   expect total_length(plan) == expected.sum(row => cuts[row[0]].piece.length)
