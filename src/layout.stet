@@ -1,9 +1,13 @@
 // Lays pieces in rows across the fabric. The longest pieces go first, and shorter ones fill what's
 // left of their rows. Alike rows are counted and not listed, so a large order takes no more work.
 import ./cutting_list { Cut, Piece }
-import ./units { Count, Length, Total }
+import ./units { Count, Length, Total, in_centimeters }
 
 pub data Cloth { usable_width: Length, is_one_way: Bool }
+
+pub fn Cloth.description(self) -> Text {
+  "{in_centimeters(@usable_width)} usable, {if @is_one_way { "one way" } else { "any way" }}"
+}
 
 // Head to tail, the first piece is upright, the second is given a half turn, and so on.
 pub type Facing = upright | head_to_tail | sideways

@@ -2,6 +2,8 @@ import cli
 import io
 import system
 import ./old_estimate { NoEstimate }
+import ./purchase
+import ./report
 import ./workshop { Refusal }
 
 // Works out how much cloth to buy for a batch of tiered skirts.
@@ -13,8 +15,7 @@ Options is cli.Cli { job as "JOB" }
 
 fn run(options: Options) {
   job = workshop.read(io.read(options.job.path()))
-  old_purchases = old_estimate.purchases(job)
-  for index, color in job.fabrics.keys() { Console.print("{color}: {old_purchases[index]} mm") }
+  io.write_stdout(report.comparison(purchase.compare(job)))
 }
 
 fn complain(exit_code: u8, message: Str) -> u8 {

@@ -14,9 +14,14 @@ fn run_on(job: Str) -> u8 {
   main()
 }
 
-test "the old estimate is printed for each color" {
+test "the purchases are compared by color" {
   expect run_on(small_job) == 0
-  expect Stdout.out == "red: 1940 mm\ngold: 2550 mm\n"
+  expect Stdout.out == """
+    Color  Old estimate  Cutting length     Difference
+    red         1.940 m         5.484 m  3.544 m SHORT
+    gold        2.550 m         2.520 m  0.030 m spare
+
+    """
 }
 
 test "a mistake in the job exits with 1" {

@@ -13,3 +13,9 @@ pub type Total = Int where 0 <= it <= 1_000_000_000_000_000
 pub type Centimeters = Decimal(1)
 pub type LengthCm = Centimeters where 0.1 <= it <= 100_000_000
 pub type AllowanceCm = Centimeters where 0 <= it <= 100_000_000
+
+type Meters = Decimal(3)
+
+pub fn in_meters(millimeters: Int) -> Text { "{Meters.units(millimeters)} m" }
+
+pub fn in_centimeters(millimeters: Int) -> Text { "{Centimeters.units(millimeters)} cm" }
