@@ -2,15 +2,13 @@
 // are interchangeable, so they're pooled across orders.
 import ./circle
 import ./ruffle
-import ./units { Allowance, Centimeters, Count, Length, in_centimeters }
+import ./units { Allowance, Count, Length }
 import ./workshop { Design, Fabric, Refusal, SkirtSize, Workshop }
 
 pub type Shape = strip | segment(pitch: Length)
 
 // Measured upright, with its allowances: `width` across the fabric and `length` along it.
 pub data Piece { shape: Shape, width: Length, length: Length }
-
-pub fn Piece.dimensions(self) -> Text { "{Centimeters.units(@width)} x {in_centimeters(@length)}" }
 
 // An order's part of a Cut.
 pub data Share { order: Text, pieces: Count }

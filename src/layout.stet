@@ -33,7 +33,7 @@ fn Group.first_width(self) -> Length {
 }
 
 // What each later piece adds to that.
-fn Group.pitch(self) -> Length {
+pub fn Group.pitch(self) -> Length {
   if @facing is :head_to_tail and @piece.shape is :segment(pitch) { pitch } else { @first_width() }
 }
 

@@ -8,14 +8,15 @@ import ./workshop { Refusal }
 
 // Works out how much cloth to buy for a batch of tiered skirts.
 data Options {
-  job: cli.File,  // a JSON file with the design, sizes, fabrics and orders
+  job: cli.File,   // a JSON file with the design, sizes, fabrics and orders
+  all_rows: Bool,  // show the cutting rows of every color, and not just those that are short
 }
 
-Options is cli.Cli { job as "JOB" }
+Options is cli.Cli { job as "JOB", all_rows as "--all-rows" }
 
 fn run(options: Options) {
   job = workshop.read(io.read(options.job.path()))
-  io.write_stdout(report.comparison(purchase.compare(job)))
+  io.write_stdout(report.write(purchase.compare(job), options.all_rows))
 }
 
 fn complain(exit_code: u8, message: Str) -> u8 {

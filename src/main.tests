@@ -14,14 +14,48 @@ fn run_on(job: Str) -> u8 {
   main()
 }
 
-test "the purchases are compared by color" {
+test "the purchases are compared by color, with the rows behind each shortfall" {
   expect run_on(small_job) == 0
   expect Stdout.out == """
     Color  Old estimate  Cutting length     Difference
     red         1.940 m         5.484 m  3.544 m SHORT
     gold        2.550 m         2.520 m  0.030 m spare
 
+    Cutting rows in red (136.0 cm usable, one way)
+    Rows  Starting at     Each  Pieces in each row  Across x along
+     1-4      0.000 m  45.7 cm  1 x M flare         75.2 x 45.7 cm
+    --- the old estimate runs out at 1.940 m ---
+    5-12      1.828 m  45.7 cm  1 x M flare         75.2 x 45.7 cm
+
     """
+}
+
+test "--all-rows shows the colors that have enough too" {
+  Fs.files["job.json"] = copy small_job.bytes
+  Env.arguments = ["--all-rows", "job.json"]
+  expect main() == 0
+  expect Stdout.out.contains("""
+    Cutting rows in gold (148.0 cm usable, any way)
+    Rows  Starting at     Each  Pieces in each row  Across x along
+    1-12      0.000 m  18.0 cm  1 x M frill         148.0 x 18.0 cm
+      13      2.160 m  18.0 cm  2 x M frill         60.8 x 18.0 cm
+      14      2.340 m  18.0 cm  1 x M frill         60.8 x 18.0 cm
+
+    """)
+}
+
+test "turned pieces are shown as they lie" {
+  expect run_on(small_job_with("true", "false")) == 0
+  expect Stdout.out.contains("2 x M flare         45.7 x 75.2 cm  sideways\n")
+  expect run_on(small_job_with("true", "false").replace("140", "140.7")) == 0
+  expect Stdout.out.contains("2 x M flare         75.2 x 45.7 cm  head to tail, every 61.5 cm\n")
+}
+
+test "a name can't send control codes to the terminal" {
+  expect run_on(small_job_with("red", `re\u001bd`).replace(`"M"`, `"M\n"`)) == 0
+  expect Stdout.out.contains("Cutting rows in re\u{fffd}d")
+  expect Stdout.out.contains("1 x M\u{fffd} flare")
+  expect not Stdout.out.has(0x1b)
 }
 
 test "a mistake in the job exits with 1" {

@@ -31,8 +31,9 @@ fn plan_color(job: Workshop, color: Str, fabric: Fabric) -> Plan {
   cuts = cutting_list.for_fabric(job, color, fabric)
   rows = layout.lay_out(cuts, cloth) catch too_wide {
     cut = cuts[too_wide.cut]
+    dimensions = units.dimensions(cut.piece.width, cut.piece.length)
     fail Refusal {
-      message: "the {cut.label()} is {cut.piece.dimensions()}, and doesn't fit on {color} "
+      message: "the {cut.label()} is {dimensions}, and doesn't fit on {color} "
         + "({cloth.description()}): use more segments or wider fabric",
     }
   }

@@ -1,9 +1,25 @@
 // Writes the report. Names come from the job's file, so they're made safe for a terminal.
+import printf
 import unicode
+import ./cutting_list { Cut }
+import ./layout { Group, Rows }
 import ./purchase { Purchase }
-import ./units { in_meters }
+import ./shortfall
+import ./units { in_centimeters, in_meters }
 
-pub fn comparison(purchases: [Purchase]) -> Text {
+// Without `all_rows`, only the colors that are short have their rows shown.
+pub fn write(purchases: [Purchase], all_rows: Bool) -> Text {
+  var sections: List<Text> = [comparison(purchases)]
+  for each in purchases {
+    if each.is_short() or (all_rows and not each.plan.rows.is_empty()) {
+      sections.push(cutting_rows(each))
+    }
+  }
+
+  sections.join("\n")
+}
+
+fn comparison(purchases: [Purchase]) -> Text {
   var lines: List<List<Text>> = [["Color", "Old estimate", "Cutting length", "Difference"]]
   for each in purchases {
     difference = in_meters((each.plan.length - each.old_length).abs())
@@ -16,4 +32,58 @@ pub fn comparison(purchases: [Purchase]) -> Text {
   }
 
   unicode.format_table(lines, [:left, :right, :right, :right])
+}
+
+fn cutting_rows(purchase: Purchase) -> Text {
+  plan = purchase.plan
+  parts = shortfall.split(plan.rows, purchase.old_length)
+  var listing = RowListing {
+    lines: [["Rows", "Starting at", "Each", "Pieces in each row", "Across x along"]],
+  }
+
+  for rows in parts.covered { listing.add(rows, plan.cuts) }
+  covered_lines = listing.lines.size
+  for rows in parts.beyond { listing.add(rows, plan.cuts) }
+
+  table = unicode.format_table(listing.lines, [:right, :right, :right])
+  var lines = table.lines().map(line => copy line)
+  if purchase.is_short() {
+    lines.insert(
+      covered_lines,
+      "--- the old estimate runs out at {in_meters(purchase.old_length)} ---",
+    )
+  }
+
+  color = printf.replace_control_chars(plan.color)
+  "Cutting rows in {color} ({plan.cloth.description()})\n{lines.join("\n")}\n"
+}
+
+// The cells of a table of rows, with how many rows it has so far and the cloth that they take.
+type RowListing { lines: List<List<Text>>, row_count: Int = 0, length: Int = 0 }
+
+fn RowListing.add(edit self, rows: Rows, cuts: [Cut]) {
+  first = @row_count + 1
+  last = @row_count + rows.count
+  numbers = if first == last { "{first}" } else { "{first}-{last}" }
+  var position: List<Text> = [numbers, in_meters(@length), in_centimeters(rows.length)]
+  for group in rows.groups {
+    @lines.push(position + ["{group.count} x {cuts[group.cut].label()}"] + placement(group))
+    position = ["", "", ""]
+  }
+
+  @row_count = last
+  @length += rows.count * rows.length
+}
+
+// The size of a group's pieces as they lie, and how they're turned.
+fn placement(group: Group) -> List<Text> {
+  piece = group.piece
+  match group.facing {
+    :sideways => [units.dimensions(piece.length, piece.width), "sideways"]
+    :head_to_tail if group.count > 1 => [
+      units.dimensions(piece.width, piece.length),
+      "head to tail, every {in_centimeters(group.pitch())}",
+    ]
+    :head_to_tail | :upright => [units.dimensions(piece.width, piece.length)]
+  }
 }

@@ -19,3 +19,7 @@ type Meters = Decimal(3)
 pub fn in_meters(millimeters: Int) -> Text { "{Meters.units(millimeters)} m" }
 
 pub fn in_centimeters(millimeters: Int) -> Text { "{Centimeters.units(millimeters)} cm" }
+
+pub fn dimensions(across: Int, along: Int) -> Text {
+  "{Centimeters.units(across)} x {in_centimeters(along)}"
+}
