@@ -8,8 +8,8 @@ import ./shortfall
 import ./units { in_centimeters, in_meters }
 
 // Without `all_rows`, only the colors that are short have their rows shown.
-pub fn write(purchases: [Purchase], all_rows: Bool) -> Text {
-  var sections: List<Text> = [comparison(purchases)]
+pub fn write(orders: [Text], purchases: [Purchase], all_rows: Bool) -> Text {
+  var sections: List<Text> = [comparison(purchases), short_orders(orders, purchases)]
   for each in purchases {
     if each.is_short() or (all_rows and not each.plan.rows.is_empty()) {
       sections.push(cutting_rows(each))
@@ -86,4 +86,26 @@ fn placement(group: Group) -> List<Text> {
     ]
     :head_to_tail | :upright => [units.dimensions(piece.width, piece.length)]
   }
+}
+
+fn short_orders(orders: [Text], purchases: [Purchase]) -> Text {
+  var by_order = Map.of(orders, order => (copy order, List<List<Text>>()))
+  for each in purchases {
+    plan = each.plan
+    for loss in shortfall.losses(plan.cuts, plan.rows, each.old_length) {
+      edit lines = by_order.get(loss.order) else panic("the pieces came from these orders")
+      name = if lines.is_empty() { loss.order } else { "" }
+      cut = plan.cuts[loss.cut]
+      dimensions = units.dimensions(cut.piece.width, cut.piece.length)
+      lines.push([name, plan.color, cut.label(), dimensions, "{loss.missing} of {loss.needs}"])
+    }
+  }
+
+  short_count = by_order.count((_, lines) => not lines.is_empty())
+  if short_count == 0 { return "No order would have run short.\n" }
+
+  var table: List<List<Text>> = [["Order", "Color", "Piece", "Cut size", "Missing"]]
+  for _, lines in take by_order { table.append(lines) }
+  "{short_count} of {orders.size.with_noun("order")} would have run short\n"
+    + unicode.format_table(table, [:left, :left, :left, :right, :right])
 }

@@ -1,6 +1,7 @@
 // Finds where a length of cloth runs out, if the rows are cut from it in order.
+import ./cutting_list { Cut }
 import ./layout { Rows }
-import ./units { Length }
+import ./units { Count, Length }
 
 // Says how many of these rows have `needed` of cloth from their own start, when there's
 // `cloth_left` from the start of the first. That's negative if it ran out earlier.
@@ -22,4 +23,41 @@ pub fn split(plan: [Rows], bought: Size) -> Split {
   }
 
   Split { covered, beyond }
+}
+
+// An order would have been `missing` of the pieces that it `needs` from this position in the
+// cutting list.
+pub data Loss { order: Text, cut: Size, missing: Count, needs: Count }
+
+// Earlier orders get their pieces first, so the last ones bear the loss.
+pub fn losses(cuts: [Cut], plan: [Rows], bought: Size) -> List<Loss> {
+  var found = List<Loss>()
+  for index, pieces in pieces_cut(cuts.size, plan, bought) {
+    var left: Int = pieces
+    for share in cuts[index].shares {
+      given = min(left, share.pieces)
+      left -= given
+      if given < share.pieces {
+        missing = share.pieces - given
+        found.push(Loss { order: share.order, cut: index, missing, needs: share.pieces })
+      }
+    }
+  }
+
+  found
+}
+
+// How many whole pieces the cloth gives, for each position in the cutting list. In the row where it
+// runs out, the shorter pieces may still fit.
+fn pieces_cut(cut_count: Size, plan: [Rows], bought: Size) -> List<Int> {
+  var pieces = List.filled(cut_count, 0), cloth_left: Int = bought
+  for rows in plan {
+    for group in rows.groups {
+      pieces[group.cut] += group.count * rows_reached(rows, group.length(), cloth_left)
+    }
+
+    cloth_left -= rows.count * rows.length
+  }
+
+  pieces
 }

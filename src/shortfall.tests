@@ -1,6 +1,5 @@
-import ./cutting_list { Piece }
+import ./cutting_list { Piece, Share }
 import ./layout { Group }
-import ./units { Count }
 
 fn one_strip(cut: Size, length: Length) -> Group {
   Group { cut, piece: Piece { shape: :strip, width: 100, length }, facing: :upright, count: 1 }
@@ -29,4 +28,47 @@ test "rows are split where the cloth ends" {
 
 test "a short row doesn't jump ahead into the end of the cloth" {
   expect row_counts(1199) == ([2], [1, 2])
+}
+
+// Ana and Bia share the pieces in `sample_rows`.
+fn sample_cuts() -> List<Cut> {
+  [(400, 2, 1), (100, 2, 3)].map(((length, ana, bia)) => Cut {
+    size: "M",
+    tier: "frill",
+    piece: Piece { shape: :strip, width: 100, length },
+    count: ana + bia,
+    shares: [Share { order: "Ana", pieces: ana }, Share { order: "Bia", pieces: bia }],
+  })
+}
+
+fn lost(bought: Size) -> List<Text> {
+  losses(sample_cuts(), sample_rows(), bought)
+    .map(loss => "{loss.order} {loss.missing}/{loss.needs} of {loss.cut}")
+}
+
+test "later orders lose their pieces first" {
+  expect lost(1400) == []
+  expect lost(1399) == ["Bia 1/3 of 1"]
+  expect lost(400) == ["Ana 1/2 of 0", "Bia 1/1 of 0", "Ana 1/2 of 1", "Bia 3/3 of 1"]
+  expect lost(0) == ["Ana 2/2 of 0", "Bia 1/1 of 0", "Ana 2/2 of 1", "Bia 3/3 of 1"]
+}
+
+test "a short piece can still be cut from the row where the cloth ends" {
+  expect lost(899) == ["Bia 1/1 of 0", "Bia 3/3 of 1"]
+  expect lost(900) == ["Bia 1/1 of 0", "Bia 2/3 of 1"]
+}
+
+test "the losses are the pieces that end past the cloth" {
+  var ends = List<Int>(), start = 0
+  for rows in sample_rows() {
+    for _ in 0..rows.count {
+      for group in rows.groups { ends.push(start + group.piece.length) }
+      start += rows.length
+    }
+  }
+
+  for bought in 0..1500 {
+    expect losses(sample_cuts(), sample_rows(), bought).sum(loss => loss.missing)
+      == ends.count(end => end > bought)
+  }
 }
