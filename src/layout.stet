@@ -45,6 +45,64 @@ fn Group.fitting(self, room: Size) -> Size {
   min(@count, 1 + (room - @first_width()) / @pitch())
 }
 
+// These restate the measurements for the claims, apart from the code that fills the rows.
+spec fn across(group: Group, count: Int) -> Int {
+  piece = group.piece
+  if count == 0 { return 0 }
+  if group.facing is :sideways { return count * piece.length }
+  if group.facing is :head_to_tail and piece.shape is :segment(pitch) {
+    return (count - 1) * pitch + piece.width
+  }
+
+  count * piece.width
+}
+
+spec fn along(group: Group) -> Int {
+  if group.facing is :sideways { group.piece.width } else { group.piece.length }
+}
+
+spec fn can_fit(piece: Piece, cloth: Cloth) -> Bool {
+  piece.width <= cloth.usable_width
+    or (not cloth.is_one_way and piece.shape is :segment(_) and piece.length <= cloth.usable_width)
+}
+
+// The group holds the very piece that the cutting list asks for, and faces a way that it may.
+spec fn is_faithful(group: Group, cuts: [Cut], cloth: Cloth) -> Bool {
+  group.cut < cuts.size
+    and group.piece == cuts[group.cut].piece
+    and (group.facing is :upright or (not cloth.is_one_way and group.piece.shape is :segment(_)))
+}
+
+spec fn count_in(groups: [Group], cut: Int) -> Int {
+  groups.sum(group => if group.cut == cut { group.count } else { 0 })
+}
+
+pub spec fn times_placed(plan: [Rows], cut: Int) -> Int {
+  plan.sum(rows => rows.count * count_in(rows.groups, cut))
+}
+
+spec fn is_part_of(part: Group, groups: [Group]) -> Bool {
+  any whole in groups {
+    whole.cut == part.cut and whole.piece == part.piece and whole.facing == part.facing
+  }
+}
+
+// The width of a row that has `per_row` pieces from each of the groups.
+spec fn row_width(groups: [Group], per_row: [Size]) -> Int {
+  last = per_row.size - 1
+  if last < 0 or last >= groups.size { return 0 }
+  row_width(groups, per_row[..last]) + across(groups[last], per_row[last])
+}
+
+pub spec fn cloth_taken(plan: [Rows]) -> Int { plan.sum(rows => rows.count * rows.length) }
+
+// The rows are within the width, and are just as long as their longest piece.
+pub spec fn is_snug(rows: Rows, usable_width: Int) -> Bool {
+  rows.groups.sum(group => across(group, group.count)) <= usable_width
+    and (every group in rows.groups { along(group) <= rows.length })
+    and (any group in rows.groups { along(group) == rows.length })
+}
+
 // A turned strip would catch the light differently from the rest of its ruffle.
 fn may_turn(piece: Piece, cloth: Cloth) -> Bool {
   not cloth.is_one_way and piece.shape is :segment(_)
@@ -53,6 +111,8 @@ fn may_turn(piece: Piece, cloth: Cloth) -> Bool {
 // Faces a cut's pieces whichever way would take the least cloth in rows of their own. On a tie,
 // they aren't turned. Returns none if they don't fit at all.
 fn face(index: Size, cut: Cut, cloth: Cloth) -> Group? {
+  claim (result is not none) == can_fit(cut.piece, cloth)
+
   upright = Group { cut: index, piece: cut.piece, facing: :upright, count: cut.count }
   var choices: List<Group> = [upright]
   if may_turn(cut.piece, cloth) {
@@ -65,28 +125,77 @@ fn face(index: Size, cut: Cut, cloth: Cloth) -> Group? {
 }
 
 pub fn lay_out(cuts: [Cut], cloth: Cloth) -> List<Rows> {
+  claim succeeds == every cut in cuts { can_fit(cut.piece, cloth) }
+  claim if succeeds {
+    every index, cut in cuts { times_placed(result, index) == cut.count }
+  }
+
+  claim if succeeds {
+    every rows in result { is_snug(rows, cloth.usable_width) }
+  }
+
+  claim if succeeds {
+    every rows in result {
+      every group in rows.groups { is_faithful(group, cuts, cloth) }
+    }
+  }
+
   var waiting = List<Group>()
   for index, cut in cuts {
+    invariant every group in waiting { is_faithful(group, cuts, cloth) }
+    invariant every at in 0..cuts.size {
+      count_in(waiting, at) == if at < index { cuts[at].count } else { 0 }
+    }
+
     waiting.push(face(index, cut, cloth) else fail TooWide { cut: index })
   }
 
   waiting.sort_by(group => (-group.length(), -group.first_width()))
   var plan = List<Rows>()
-  while not waiting.is_empty() { plan.push(take_rows(edit waiting, cloth.usable_width)) }
+  while not waiting.is_empty() {
+    invariant every index, cut in cuts {
+      times_placed(plan, index) + count_in(waiting, index) == cut.count
+    }
+
+    invariant every group in waiting { is_faithful(group, cuts, cloth) }
+    invariant every rows in plan {
+      every group in rows.groups { is_faithful(group, cuts, cloth) }
+    }
+
+    plan.push(take_rows(edit waiting, cloth.usable_width))
+  }
+
   plan
 }
 
 // Fills one row from the front of `waiting`, and takes out the pieces for as many like it as it
 // can.
 fn take_rows(edit waiting: List<Group>, usable_width: Length) -> Rows {
+  claim is_snug(result, usable_width)
+  claim every group in result.groups { is_part_of(group, old waiting) }
+  claim every group in waiting { is_part_of(group, old waiting) }
+  claim every cut: Int {
+    result.count * count_in(result.groups, cut) + count_in(waiting, cut)
+      == count_in(old waiting, cut)
+  }
+
   per_row = fill_row(waiting, usable_width)
   var count: Count = units.largest
   for index, group in waiting {
+    invariant every at in 0..index { count * per_row[at] <= waiting[at].count }
+
     if per_row[index] > 0 { count = min(count, group.count / per_row[index]) }
   }
 
   var groups = List<Group>(), rest = List<Group>()
   for index, group in waiting {
+    invariant groups.sum(each => across(each, each.count)) == row_width(waiting, per_row[..index])
+    invariant every each in groups { is_part_of(each, waiting) }
+    invariant every each in rest { is_part_of(each, waiting) }
+    invariant every cut: Int {
+      count * count_in(groups, cut) + count_in(rest, cut) == count_in(waiting[..index], cut)
+    }
+
     if per_row[index] > 0 { groups.push(Group { ..group, count: per_row[index] }) }
     left = group.count - count * per_row[index]
     if left > 0 { rest.push(Group { ..group, count: left }) }
@@ -99,8 +208,14 @@ fn take_rows(edit waiting: List<Group>, usable_width: Length) -> Rows {
 
 // Returns how many pieces of each group go in the next row.
 fn fill_row(waiting: [Group], usable_width: Length) -> List<Size> {
+  claim result.size == waiting.size
+  claim every index, group in waiting { result[index] <= group.count }
+  claim row_width(waiting, result) <= usable_width
+
   var per_row = List<Size>(), room: Size = usable_width
-  for group in waiting {
+  for index, group in waiting {
+    invariant per_row.size == index and row_width(waiting, per_row) + room == usable_width
+
     count = group.fitting(room)
     if count > 0 { room -= Group { ..group, count }.width() }
     per_row.push(count)
@@ -111,6 +226,8 @@ fn fill_row(waiting: [Group], usable_width: Length) -> List<Size> {
 
 // The cloth that the rows take, or none if that's too long to count.
 pub fn total_length(plan: [Rows]) -> Total? {
+  claim if result is some(total) { total == cloth_taken(plan) }
+
   var total: Total = 0
   for rows in plan { total = try Total.of(total + rows.count * rows.length) }
   total

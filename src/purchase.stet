@@ -27,6 +27,27 @@ pub fn compare(job: Workshop) -> List<Purchase> {
 }
 
 fn plan_color(job: Workshop, color: Str, fabric: Fabric) -> Plan {
+  // Each piece on the cutting list is placed once, between the selvages.
+  claim if succeeds {
+    every index, cut in result.cuts { layout.times_placed(result.rows, index) == cut.count }
+  }
+
+  claim if succeeds {
+    every rows in result.rows {
+      layout.is_snug(rows, fabric.width_cm.units - 2 * fabric.selvage_cm.units)
+    }
+  }
+
+  // No skirt has a panel whose nap runs the wrong way.
+  claim if succeeds and fabric.one_way {
+    every rows in result.rows {
+      every group in rows.groups { group.facing is :upright }
+    }
+  }
+
+  // Whoever buys this length can cut every row, with nothing over.
+  claim if succeeds { result.length == layout.cloth_taken(result.rows) }
+
   cloth = Cloth { usable_width: fabric.usable_width(), is_one_way: fabric.one_way }
   cuts = cutting_list.for_fabric(job, color, fabric)
   rows = layout.lay_out(cuts, cloth) catch too_wide {

@@ -11,6 +11,7 @@ pub data Strips { width: Length, count: Count }
 
 // The length of a ruffle before it's gathered onto `edge`, or none if that's too long to count.
 pub fn full_length(edge: Length, fullness: Fullness) -> Length? {
+  claim (result is none) == (edge * fullness.units > 100 * units.largest)
   claim if result is some(full) { 100 * (full - 1) < edge * fullness.units <= 100 * full }
 
   Length.of((edge * fullness.units).ceil_div(100))

@@ -1,11 +1,15 @@
 // Finds where a length of cloth runs out, if the rows are cut from it in order.
 import ./cutting_list { Cut }
-import ./layout { Rows }
+import ./layout { Rows, cloth_taken }
 import ./units { Count, Length }
 
 // Says how many of these rows have `needed` of cloth from their own start, when there's
 // `cloth_left` from the start of the first. That's negative if it ran out earlier.
 fn rows_reached(rows: Rows, needed: Length, cloth_left: Int) -> Size {
+  claim result <= rows.count
+  claim if result > 0 { (result - 1) * rows.length + needed <= cloth_left }
+  claim if result < rows.count { result * rows.length + needed > cloth_left }
+
   if cloth_left < needed { return 0 }
   min(rows.count, 1 + (cloth_left - needed) / rows.length)
 }
@@ -14,8 +18,16 @@ fn rows_reached(rows: Rows, needed: Length, cloth_left: Int) -> Size {
 pub data Split { covered: List<Rows>, beyond: List<Rows> }
 
 pub fn split(plan: [Rows], bought: Size) -> Split {
+  claim cloth_taken(result.covered) + cloth_taken(result.beyond) == cloth_taken(plan)
+  claim cloth_taken(result.covered) <= bought
+  claim result.beyond.is_empty() == (cloth_taken(plan) <= bought)
+
   var covered = List<Rows>(), beyond = List<Rows>(), cloth_left: Int = bought
-  for rows in plan {
+  for index, rows in plan {
+    invariant cloth_left == bought - cloth_taken(plan[..index])
+    invariant cloth_taken(covered) + cloth_taken(beyond) == cloth_taken(plan[..index])
+    invariant cloth_taken(covered) <= bought and beyond.is_empty() == (cloth_left >= 0)
+
     whole = rows_reached(rows, rows.length, cloth_left)
     if whole > 0 { covered.push(Rows { ..rows, count: whole }) }
     if whole < rows.count { beyond.push(Rows { ..rows, count: rows.count - whole }) }
