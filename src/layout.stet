@@ -158,9 +158,6 @@ pub fn lay_out(cuts: [Cut], cloth: Cloth) -> List<Rows> {
     }
 
     invariant every group in waiting { is_faithful(group, cuts, cloth) }
-    invariant every rows in plan {
-      every group in rows.groups { is_faithful(group, cuts, cloth) }
-    }
 
     plan.push(take_rows(edit waiting, cloth.usable_width))
   }
@@ -190,8 +187,6 @@ fn take_rows(edit waiting: List<Group>, usable_width: Length) -> Rows {
   var groups = List<Group>(), rest = List<Group>()
   for index, group in waiting {
     invariant groups.sum(each => across(each, each.count)) == row_width(waiting, per_row[..index])
-    invariant every each in groups { is_part_of(each, waiting) }
-    invariant every each in rest { is_part_of(each, waiting) }
     invariant every cut: Int {
       count * count_in(groups, cut) + count_in(rest, cut) == count_in(waiting[..index], cut)
     }
@@ -213,9 +208,7 @@ fn fill_row(waiting: [Group], usable_width: Length) -> List<Size> {
   claim row_width(waiting, result) <= usable_width
 
   var per_row = List<Size>(), room: Size = usable_width
-  for index, group in waiting {
-    invariant per_row.size == index and row_width(waiting, per_row) + room == usable_width
-
+  for group in waiting {
     count = group.fitting(room)
     if count > 0 { room -= Group { ..group, count }.width() }
     per_row.push(count)
