@@ -19,3 +19,22 @@
 5. If I buy the length that it tells me to, I can cut every row.
 6. A color is called short exactly when the old estimate wouldn't have covered its rows, and every
    order that would have lost a piece is named.
+
+## Other rules
+- Each color is one unbroken length of one fabric. Nothing is added for shrinkage, flaws, matching a
+  print or a gap between pieces, and the length isn't rounded to a shop's units.
+- The old estimate is rounded up to a whole centimeter. Exactly enough cloth isn't a shortfall.
+- Each tier is sewn to the finished lower edge of the one above, which for a ruffle is its full
+  length. Those edges are rounded up to a millimeter.
+- Every tier is a closed ring, so a ruffle has as many joining seams as strips, even with one strip.
+- Each skirt has strips of its own: full widths, and then a remainder. A remainder that would show
+  under 10 cm (or under half a strip, on narrow fabric) borrows from the strip before it.
+- Rows go from the longest pieces to the shortest, and shorter pieces fill the width that's left.
+- The segments of one size and tier in one color are all laid one way: upright, head to tail or
+  sideways, whichever would take the least cloth in rows of their own. A tie leaves them upright.
+- A segment that doesn't fit the fabric refuses the whole job. It's never split into more segments.
+- In the row where the old estimate runs out, a piece that ends within the cloth isn't missing.
+- Names are matched exactly, including their case. An unknown field, or a size, color or order that's
+  listed twice, refuses the job.
+- So that the arithmetic stays exact, a job is refused if one edge or piece is over 1,000 km, a number
+  or a count of alike pieces is over a billion, or one color comes to over a billion km.
