@@ -1,3 +1,5 @@
+import ./jobs { JobChoice }
+import ./model { Pattern }
 import ./samples { small_job, small_job_with }
 
 fn cuts_in(source: Str, color: Str) -> List<Cut> {
@@ -49,5 +51,32 @@ test "a tier that can't be cut or counted is refused by name" {
 
   expect cuts_in(small_job_with(`"M": 2`, `"M": 250000000`), "red") fails Refusal {
     message: "the M flare in red would take over a billion pieces",
+  }
+}
+
+fn Cut.pattern(self) -> Pattern {
+  pitch: Int? = if @piece.shape is :segment(pitch) { pitch } else { none }
+  Pattern { label: @label(), width: @piece.width, length: @piece.length, pitch }
+}
+
+test "each order's share of the list is just what its skirts need" (choice: JobChoice) {
+  job = choice.job()
+  for color, fabric in job.fabrics {
+    needs = model.needs(job, color) else {
+      expect for_fabric(job, color, fabric) fails Refusal { .. }
+      continue
+    }
+
+    var expected = Map<Pattern, List<Share>>()
+    for each in needs {
+      for pattern, pieces in model.tally(each.pieces) {
+        expected.get_or_insert(pattern, []).push(Share { order: each.order, pieces })
+      }
+    }
+
+    cuts = for_fabric(job, color, fabric)
+    expect cuts.size == expected.size
+    expect Map.of(cuts, cut => (cut.pattern(), cut.shares)) == expected
+    expect cuts.all(cut => cut.count == cut.shares.sum(share => share.pieces))
   }
 }

@@ -1,11 +1,11 @@
 import math
 import ./circle
 import ./cutting_list { Piece }
+import ./jobs { JobChoice }
+import ./model
 import ./old_estimate { OldEstimator }
 import ./samples { small_job, small_job_with }
 import ./shortfall
-import ./units { Centimeters, Count, LengthCm }
-import ./workshop { Circle, Design, Order, Ratio, Ruffle, SkirtSize, Tier }
 
 // Red has twelve segments in rows of their own. Gold has twelve full strips, and three short ones
 // that take two more rows.
@@ -36,63 +36,15 @@ test "a total that's too long to count is refused before Python sees it" {
 }
 
 // The rest of this file makes up whole jobs, and checks their rows against the spec's own words.
-type Few = Int where 0 <= it <= 3
-type TierCount = Int where 1 <= it <= 3
-type Stretch = Int where 0 <= it <= 400
 
-data TierChoice { is_circle: Bool, amount: Few, depth: Stretch }
-data OrderChoice { is_red: [Bool; 3], small: Few, large: Few }
-data FabricChoice { extra_width: Stretch, selvage: Few, one_way: Bool }
-
-data JobChoice {
-  tiers: [TierChoice; 3],
-  tier_count: TierCount,
-  seam: Few,
-  hem: Few,
-  waist: Stretch,
-  red: FabricChoice,
-  gold: FabricChoice,
-  orders: [OrderChoice; 3],
-}
-
-fn cm(millimeters: Int) -> Centimeters { Centimeters.units(millimeters) }
-
-fn TierChoice.tier(self, name: Text) -> Tier {
-  if @is_circle {
-    return :circle(Circle { name, degrees: 90 + 90 * @amount, segments: 8 + @amount })
-  }
-
-  :ruffle(Ruffle { name, fullness: Ratio.units(100 + 17 * @amount) })
-}
-
-fn FabricChoice.fabric(self) -> Fabric {
-  Fabric { width_cm: cm(1500 + @extra_width), selvage_cm: cm(7 * @selvage), one_way: @one_way }
-}
-
-fn JobChoice.job(self) -> Workshop {
-  count = @tier_count
-  depths_cm: List<LengthCm> = List.filled_by(count, index => cm(1 + @tiers[index].depth))
-  var orders = Map<Text, Order>()
-  for index, order in @orders {
-    var skirts = Map<Text, Count>()
-    if order.small > 0 { skirts["S"] = order.small }
-    if order.large > 0 { skirts["L"] = order.large }
-    colors: List<Text> = order.is_red[..count].map(is_red => if is_red { "red" } else { "gold" })
-    orders["order {index}"] = Order { colors, skirts }
-  }
-
-  Workshop {
-    design: Design {
-      seam_cm: cm(5 * @seam),
-      hem_cm: cm(9 * @hem),
-      tiers: List.filled_by(count, index => @tiers[index].tier("tier {index}")),
-    },
-    sizes: Map.of_pairs([
-      ("S", SkirtSize { waist_cm: cm(400 + @waist), depths_cm }),
-      ("L", SkirtSize { waist_cm: cm(900 + @waist), depths_cm }),
-    ]),
-    fabrics: Map.of_pairs([("red", @red.fabric()), ("gold", @gold.fabric())]),
-    orders,
+test "a color is refused exactly when one of its pieces can't be cut" (choice: JobChoice) {
+  job = choice.job()
+  for color, fabric in job.fabrics {
+    if model.can_cut(job, color) {
+      expect plan_color(job, color, fabric) succeeds
+    } else {
+      expect plan_color(job, color, fabric) fails Refusal { .. }
+    }
   }
 }
 
@@ -115,6 +67,7 @@ test "the rows make exactly the skirts that were ordered" (choice: JobChoice) {
   job = choice.job()
   seam = job.design.seam_cm.units
   for color, fabric in job.fabrics {
+    if not model.can_cut(job, color) { continue }
     plan = plan_color(job, color, fabric)
     for size, measurements in job.sizes {
       var edge: Int = measurements.waist_cm.units
@@ -146,6 +99,7 @@ test "the rows make exactly the skirts that were ordered" (choice: JobChoice) {
 test "rows stay within the selvages, and nothing is turned on one-way fabric" (choice: JobChoice) {
   job = choice.job()
   for color, fabric in job.fabrics {
+    if not model.can_cut(job, color) { continue }
     for rows in plan_color(job, color, fabric).rows {
       var across: Int = fabric.selvage_cm.units
       for group in rows.groups {
@@ -169,6 +123,11 @@ test "the cloth holds the area that Python counted, and orders are short when it
   choice: JobChoice,
 ) {
   job = choice.job()
+  if not job.fabrics.all((color, _) => model.can_cut(job, color)) {
+    expect compare(job) fails Refusal { .. }
+    return
+  }
+
   for each in compare(job) {
     plan = each.plan
     width = (job.fabrics.get(plan.color) else panic("the job has that color")).width_cm.units
