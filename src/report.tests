@@ -1,5 +1,10 @@
-import ./samples { small_job }
-import ./workshop { Refusal }
+import json
+import ./jobs { JobChoice }
+import ./model { Pattern }
+import ./old_estimate { OldEstimator }
+import ./page { Lack, Listing, Mark, Page, Pieces }
+import ./samples { small_job, small_job_with }
+import ./workshop { Refusal, Workshop }
 
 fn report_on(source: [u8]) -> Text {
   job = workshop.read(source)
@@ -37,4 +42,191 @@ test "a damaged job is reported or refused" (position: u16, new_byte: u8?) {
   index = Int(position) % source.size
   if new_byte is some(byte) { source[index] = byte } else { source.truncate(index) }
   _ = report_on(source) catch Refusal(_) { "" }
+}
+
+// The frill is 450 cm: three spans of 134, and a strip of 50 that fits beside a segment.
+test "a strip beside a segment has a line of its own" {
+  source = small_job_with(`"gold"]`, `"red"]`).replace(`"fullness": 2`, `"fullness": 1.4`)
+  expect report_on(source).ends_with("""
+     Rows  Starting at     Each  Pieces in each row  Across x along
+      1-3      0.000 m  45.7 cm  1 x M flare         75.2 x 45.7 cm
+                                 1 x M frill         50.0 x 18.0 cm
+      4-8      1.371 m  45.7 cm  1 x M flare         75.2 x 45.7 cm
+    --- the old estimate runs out at 3.850 m ---
+     9-12      3.656 m  45.7 cm  1 x M flare         75.2 x 45.7 cm
+    13-21      5.484 m  18.0 cm  1 x M frill         136.0 x 18.0 cm
+
+    """)
+}
+
+// The rest of this file prints generated jobs, and checks the page against the plain model.
+
+type Percent = Int where 0 <= it <= 120
+
+// Where the old estimate ends in each color, as a part of its cutting length. With none, Python
+// says.
+type Ends = [Percent; 2]?
+
+// Returns none if the model says that the job can't be cut.
+fn printed(job: Workshop, ends: Ends) -> Page? {
+  if not job.fabrics.all((color, _) => model.can_cut(job, color)) { return none }
+  if ends is some(percents) {
+    var old_lengths = Map<Text, Size>()
+    for index, each in purchase.compare(job) {
+      old_lengths[each.plan.color] = each.plan.length * percents[index] / 100
+    }
+
+    OldEstimator.estimate.answer_next(:ok(old_lengths))
+  }
+
+  page.read(report_on(json.encode(job)))
+}
+
+fn needs_of(job: Workshop, color: Str) -> List<model.Needs> {
+  model.needs(job, color) else panic("the job can be cut")
+}
+
+// Finds which of the `needed` pieces a line stands for.
+fn pattern_of(pieces: Pieces, needed: Map<Pattern, Int>) -> Pattern {
+  upright = if pieces.turn is :sideways {
+    (pieces.along, pieces.across)
+  } else {
+    (pieces.across, pieces.along)
+  }
+
+  patterns = needed.keys()
+  patterns.first_where(each => each.label == pieces.label and (each.width, each.length) == upright)
+    else panic("nobody needs {pieces}")
+}
+
+fn all_needed(job: Workshop, color: Str) -> Map<Pattern, Int> {
+  model.tally(needs_of(job, color).flat_map(order => copy order.pieces))
+}
+
+// Cuts the rows one by one, and counts the pieces that end within the cloth.
+fn cut_from(cloth: Int, listing: Listing, needed: Map<Pattern, Int>) -> Map<Pattern, Int> {
+  var cut = Map<Pattern, Int>(), start = 0
+  for rows in listing.rows {
+    for _ in rows.first..=rows.last {
+      for pieces in rows.pieces {
+        if start + pieces.along <= cloth {
+          cut.get_or_insert(pattern_of(pieces, needed), 0) += pieces.count
+        }
+      }
+
+      start += rows.length
+    }
+  }
+
+  cut
+}
+
+test "the printed length and rows give every piece exactly once" (choice: JobChoice, ends: Ends) {
+  job = choice.job()
+  report = printed(job, ends) else return
+  expect report.colors.map(line => copy line.color) == job.fabrics.keys()
+  for line in report.colors {
+    needed = all_needed(job, line.color)
+    listing = report.listings.get(line.color) else {
+      expect needed.is_empty() and line.length == 0
+      continue
+    }
+
+    expect cut_from(line.length, listing, needed) == needed
+
+    // The rows follow one another, longest first, and end just at the cutting length.
+    var next_row = 1, start = 0
+    for rows in listing.rows {
+      expect (rows.first, rows.start) == (next_row, start) and rows.last >= rows.first
+      expect rows.length == rows.pieces.map(pieces => pieces.along).max()
+      next_row = rows.last + 1
+      start += (rows.last - rows.first + 1) * rows.length
+    }
+
+    expect start == line.length
+    expect listing.rows.map(rows => -rows.length).is_sorted()
+  }
+}
+
+test "the printed rows fit the fabric, and only turn what may be turned" (choice: JobChoice) {
+  job = choice.job()
+  report = printed(job, none) else return
+  for color, listing in report.listings {
+    fabric = model.fabric_in(job, color)
+    needed = all_needed(job, color)
+    expect listing.heading.ends_with(", one way)") == fabric.one_way
+    for rows in listing.rows {
+      var across = 0
+      for pieces in rows.pieces {
+        pattern = pattern_of(pieces, needed)
+        expect pieces.turn == :upright or (pattern.pitch is not none and not fabric.one_way)
+        if pieces.turn is :head_to_tail(pitch) {
+          expect pitch == pattern.pitch
+          across += pieces.across + (pieces.count - 1) * pitch
+        } else {
+          across += pieces.count * pieces.across
+        }
+      }
+
+      expect across <= model.between_selvages(fabric)
+    }
+  }
+}
+
+test "a color is marked short, and where it runs out, exactly when it would" (
+  choice: JobChoice,
+  ends: Ends,
+) {
+  report = printed(choice.job(), ends) else return
+  for line in report.colors {
+    expect line.spare == line.old_length - line.length and line.is_short == (line.spare < 0)
+    listing = report.listings.get(line.color) else continue
+    row_ends = listing.rows.flat_map(rows => {
+      List.filled_by(rows.last - rows.first + 1, nth => rows.start + (nth + 1) * rows.length)
+    })
+
+    mark = Mark { at: line.old_length, rows_above: row_ends.count(end => end <= line.old_length) }
+    expect listing.mark == if line.is_short { some(mark) } else { none }
+  }
+}
+
+test "the orders that are named lack just what the printed rows wouldn't give" (
+  choice: JobChoice,
+  ends: Ends,
+) {
+  job = choice.job()
+  report = printed(job, ends) else return
+  var lacks = List<Lack>()
+  for line in report.colors {
+    listing = report.listings.get(line.color) else continue
+    var pile = cut_from(line.old_length, listing, all_needed(job, line.color))
+    for each in needs_of(job, line.color) {
+      for pattern, needs in model.tally(each.pieces) {
+        edit left = pile.get_or_insert(pattern, 0)
+        missing = needs - min(left, needs)
+        left -= needs - missing
+        if missing == 0 { continue }
+        Pattern { label, width, length, .. } = pattern
+        lacks.push(Lack {
+          order: each.order,
+          color: line.color,
+          label,
+          width,
+          length,
+          missing,
+          needs,
+        })
+      }
+    }
+  }
+
+  expect report.lacks.size == lacks.size and report.lacks.all(lack => lacks.has(lack))
+  expect lacks.all(lack => report.lacks.has(lack))
+  short_count = Set.of(lacks.map(lack => copy lack.order)).size
+  expect report.verdict
+    == if short_count == 0 {
+      "No order would have run short."
+    } else {
+      "{short_count} of 3 orders would have run short"
+    }
 }

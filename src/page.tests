@@ -1,0 +1,147 @@
+// Reads a printed report back, as a cutter would, so that tests can judge what's on the page.
+// Names mustn't have two spaces in a row. Lengths come back in millimeters.
+
+pub type Turn = upright | sideways | head_to_tail(pitch: Int)
+
+// `across` and `along` are as the pieces lie.
+pub data Pieces { count: Int, label: Text, across: Int, along: Int, turn: Turn }
+
+pub data Rows { first: Int, last: Int, start: Int, length: Int, pieces: List<Pieces> }
+
+// The line that says where the old estimate runs out, and how many rows are above it.
+pub data Mark { at: Int, rows_above: Int }
+
+pub data Listing { heading: Text, rows: List<Rows>, mark: Mark? }
+
+pub data Comparison { color: Text, old_length: Int, length: Int, spare: Int, is_short: Bool }
+
+// An order is `missing` some of the pieces that it `needs`, which are measured upright.
+pub data Lack {
+  order: Text,
+  color: Text,
+  label: Text,
+  width: Int,
+  length: Int,
+  missing: Int,
+  needs: Int,
+}
+
+pub data Page {
+  colors: List<Comparison>,
+  verdict: Text,
+  lacks: List<Lack>,
+  listings: Map<Text, Listing>,
+}
+
+pub fn read(report: Str) -> Page {
+  sections =
+    report.trim_end().split_text("\n\n").map(section => section.lines().map(line => copy line))
+  Page {
+    colors: sections[0][1..].map(line => comparison(cells(line))),
+    verdict: sections[1][0],
+    lacks: if sections[1].size > 1 { lacks(sections[1][2..]) } else { [] },
+    listings: Map.of(sections[2..], lines => (between(lines[0], " in ", " ("), listing(lines))),
+  }
+}
+
+fn cells(line: Str) -> List<Text> {
+  line.split_text("  ").map(cell => copy cell.trim()).filter(cell => not cell.is_empty())
+}
+
+fn halves(text: Str, separator: Str) -> (Text, Text) {
+  (before, some(after)) = text.cut_text(separator) else panic("{text} has no {separator}")
+  (before, after)
+}
+
+fn between(text: Str, opening: Str, closing: Str) -> Text {
+  halves(halves(text, opening).1, closing).0
+}
+
+fn number(text: Str) -> Int { text.to_int() else panic("{text} isn't a number") }
+
+fn millimeters(text: Str) -> Int {
+  (amount, unit) = halves(text, " ")
+  (whole, fraction) = halves(amount, ".")
+  expect (unit, fraction.size) == ("m", 3) or (unit, fraction.size) == ("cm", 1)
+  number(whole + fraction)
+}
+
+fn dimensions(text: Str) -> (Int, Int) {
+  (across, along) = halves(text, " x ")
+  (millimeters("{across} cm"), millimeters(along))
+}
+
+fn comparison(row: [Text]) -> Comparison {
+  is_short = row[3].ends_with(" SHORT")
+  difference = millimeters(halves(row[3], if is_short { " SHORT" } else { " spare" }).0)
+  Comparison {
+    color: row[0],
+    old_length: millimeters(row[1]),
+    length: millimeters(row[2]),
+    spare: if is_short { -difference } else { difference },
+    is_short,
+  }
+}
+
+// An order's name is only on its first line.
+fn lacks(lines: [Text]) -> List<Lack> {
+  var found = List<Lack>(), order = ""
+  for line in lines {
+    var row = cells(line)
+    if not line.starts_with(" ") { order = row.remove(0) }
+    (width, length) = dimensions(row[2])
+    (missing, needs) = halves(row[3], " of ")
+    found.push(Lack {
+      order,
+      color: row[0],
+      label: row[1],
+      width,
+      length,
+      missing: number(missing),
+      needs: number(needs),
+    })
+  }
+
+  found
+}
+
+// A line with no row numbers adds pieces to the rows above it.
+fn listing(lines: [Text]) -> Listing {
+  var rows = List<Rows>(), mark: Mark? = none
+  for line in lines[2..] {
+    row = cells(line)
+    if line.starts_with("---") {
+      expect mark is none
+      mark = Mark {
+        at: millimeters(between(line, " at ", " ---")),
+        rows_above: rows.last()?.last else 0,
+      }
+    } else if row[0].contains(" x ") {
+      expect mark?.rows_above != rows[rows.size - 1].last  // The mark doesn't cut a row in two.
+      rows[rows.size - 1].pieces.push(pieces(row))
+    } else {
+      (first, last) = row[0].cut('-')
+      rows.push(Rows {
+        first: number(first),
+        last: number(last else first),
+        start: millimeters(row[1]),
+        length: millimeters(row[2]),
+        pieces: [pieces(row[3..])],
+      })
+    }
+  }
+
+  Listing { heading: lines[0], rows, mark }
+}
+
+fn pieces(row: [Text]) -> Pieces {
+  (count, label) = halves(row[0], " x ")
+  (across, along) = dimensions(row[1])
+  turn: Turn = match row[2..] {
+    [] => :upright
+    ["sideways"] => :sideways
+    else => :head_to_tail(millimeters(halves(row[2], "head to tail, every ").1))
+  }
+
+  Pieces { count: number(count), label, across, along, turn }
+}
