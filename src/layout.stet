@@ -57,7 +57,7 @@ spec fn across(group: Group, count: Int) -> Int {
   count * piece.width
 }
 
-spec fn along(group: Group) -> Int {
+pub spec fn along(group: Group) -> Int {
   if group.facing is :sideways { group.piece.width } else { group.piece.length }
 }
 
@@ -73,7 +73,7 @@ spec fn is_faithful(group: Group, cuts: [Cut], cloth: Cloth) -> Bool {
     and (group.facing is :upright or (not cloth.is_one_way and group.piece.shape is :segment(_)))
 }
 
-spec fn count_in(groups: [Group], cut: Int) -> Int {
+pub spec fn count_in(groups: [Group], cut: Int) -> Int {
   groups.sum(group => if group.cut == cut { group.count } else { 0 })
 }
 
@@ -96,11 +96,14 @@ spec fn row_width(groups: [Group], per_row: [Size]) -> Int {
 
 pub spec fn cloth_taken(plan: [Rows]) -> Int { plan.sum(rows => rows.count * rows.length) }
 
-// The rows are within the width, and are just as long as their longest piece.
-pub spec fn is_snug(rows: Rows, usable_width: Int) -> Bool {
-  rows.groups.sum(group => across(group, group.count)) <= usable_width
-    and (every group in rows.groups { along(group) <= rows.length })
+// The rows are just as long as their longest piece.
+pub spec fn is_trimmed(rows: Rows) -> Bool {
+  (every group in rows.groups { along(group) <= rows.length })
     and (any group in rows.groups { along(group) == rows.length })
+}
+
+pub spec fn is_snug(rows: Rows, usable_width: Int) -> Bool {
+  rows.groups.sum(group => across(group, group.count)) <= usable_width and is_trimmed(rows)
 }
 
 // A turned strip would catch the light differently from the rest of its ruffle.

@@ -1,17 +1,22 @@
 // Finds where a length of cloth runs out, if the rows are cut from it in order.
+part proofs/shortfall
+
 import ./cutting_list { Cut }
-import ./layout { Group, Rows, cloth_taken, times_placed }
+import ./layout { Group, Rows, along, cloth_taken, count_in, is_trimmed, times_placed }
 import ./units { Count, Length }
 
 // Says how many of these rows have `needed` of cloth from their own start, when there's
 // `cloth_left` from the start of the first. That's negative if it ran out earlier.
 fn rows_reached(rows: Rows, needed: Length, cloth_left: Int) -> Size {
   claim result <= rows.count
+  claim result == range_list(0, rows.count).count(nth => nth * rows.length + needed <= cloth_left)
   claim if result > 0 { (result - 1) * rows.length + needed <= cloth_left }
   claim if result < rows.count { result * rows.length + needed > cloth_left }
 
   if cloth_left < needed { return 0 }
-  min(rows.count, 1 + (cloth_left - needed) / rows.length)
+  reached = min(rows.count, 1 + (cloth_left - needed) / rows.length)
+  proof counts_rows_reached(rows.count, reached, rows.length, needed, cloth_left)
+  reached
 }
 
 // `covered` are the rows that end within the cloth, and `beyond` are the rest.
@@ -63,12 +68,98 @@ pub fn split(plan: [Rows], bought: Size) -> Split {
 // cutting list.
 pub data Loss { order: Text, cut: Size, missing: Count, needs: Count }
 
+// In how many of these rows a group's pieces, as they lie, end within `cloth_left`.
+spec fn times_within(rows: Rows, group: Group, cloth_left: Int) -> Int {
+  range_list(0, rows.count).count(nth => nth * rows.length + along(group) <= cloth_left)
+}
+
+spec fn pieces_from(rows: Rows, groups: [Group], cut: Int, cloth_left: Int) -> Int {
+  groups.sum(group => {
+    if group.cut == cut { group.count * times_within(rows, group, cloth_left) } else { 0 }
+  })
+}
+
+// How many pieces from this position in the cutting list end within the cloth.
+spec fn pieces_within(plan: [Rows], cut: Int, bought: Int) -> Int {
+  claim result >= 0
+
+  rows = plan.last() else return 0
+  earlier = plan[..plan.size - 1]
+  pieces_within(earlier, cut, bought)
+    + pieces_from(rows, rows.groups, cut, bought - cloth_taken(earlier))
+}
+
+// The rows hold just what the orders want, and are no longer than their pieces.
+pub spec fn is_plan_for(plan: [Rows], cuts: [Cut]) -> Bool {
+  (every index, cut in cuts {
+    times_placed(plan, index) == cut.shares.sum(share => share.pieces)
+  })
+    and every rows in plan {
+      is_trimmed(rows) and every group in rows.groups { group.cut < cuts.size }
+    }
+}
+
+// How many pieces are wanted by a cut's first `orders` orders.
+spec fn wanted_by(cut: Cut, orders: Int) -> Int {
+  cut.shares[..orders.clamp(0, cut.shares.size)].sum(share => share.pieces)
+}
+
+// This is what a cut's `nth` order lacks, if `pieces` are handed out in turn.
+spec fn is_loss_of(loss: Loss, cut: Cut, nth: Int, pieces: Int) -> Bool {
+  0 <= nth < cut.shares.size
+    and loss.order == cut.shares[nth].order
+    and loss.needs == cut.shares[nth].pieces
+    and loss.missing == min(loss.needs, wanted_by(cut, nth + 1) - pieces)
+}
+
+spec fn missing_from(found: [Loss], cut: Int) -> Int {
+  found.sum(loss => if loss.cut == cut { loss.missing } else { 0 })
+}
+
 // Earlier orders get their pieces first, so the last ones bear the loss.
 pub fn losses(cuts: [Cut], plan: [Rows], bought: Size) -> List<Loss> {
+  // Every order that would have lost a piece is named, and no other.
+  claim every index, cut in cuts {
+    every nth in 0..cut.shares.size {
+      if wanted_by(cut, nth + 1) > pieces_within(plan, index, bought) {
+        any loss in result {
+          loss.cut == index and is_loss_of(loss, cut, nth, pieces_within(plan, index, bought))
+        }
+      }
+    }
+  }
+
+  claim every loss in result {
+    loss.cut < cuts.size and any nth in 0..cuts[loss.cut].shares.size {
+      is_loss_of(loss, cuts[loss.cut], nth, pieces_within(plan, loss.cut, bought))
+    }
+  }
+
+  // No piece is reported missing twice.
+  claim every index, cut in cuts {
+    missing_from(result, index)
+      == max(0, cut.shares.sum(share => share.pieces) - pieces_within(plan, index, bought))
+  }
+
+  // Nobody is told that their skirts are safe when the cloth is short, or alarmed when it isn't.
+  claim if is_plan_for(plan, cuts) { result.is_empty() == (cloth_taken(plan) <= bought) }
+
   var found = List<Loss>()
   for index, pieces in pieces_cut(cuts.size, plan, bought) {
+    invariant every at in 0..cuts.size {
+      missing_from(found, at)
+        == if at < index {
+          max(0, cuts[at].shares.sum(share => share.pieces) - pieces_within(plan, at, bought))
+        } else {
+          0
+        }
+    }
+
     var left: Int = pieces
-    for share in cuts[index].shares {
+    for nth, share in cuts[index].shares {
+      invariant left == max(0, pieces - wanted_by(cuts[index], nth))
+      invariant missing_from(found, index) == max(0, wanted_by(cuts[index], nth) - pieces)
+
       given = min(left, share.pieces)
       left -= given
       if given < share.pieces {
@@ -78,15 +169,28 @@ pub fn losses(cuts: [Cut], plan: [Rows], bought: Size) -> List<Loss> {
     }
   }
 
+  proof if is_plan_for(plan, cuts) { short_cloth_loses_a_piece(cuts, plan, bought) }
   found
 }
 
 // How many whole pieces the cloth gives, for each position in the cutting list. In the row where it
 // runs out, the shorter pieces may still fit.
 fn pieces_cut(cut_count: Size, plan: [Rows], bought: Size) -> List<Int> {
+  claim result.size == cut_count
+  claim every cut, pieces in result { pieces == pieces_within(plan, cut, bought) }
+
   var pieces = List.filled(cut_count, 0), cloth_left: Int = bought
-  for rows in plan {
-    for group in rows.groups {
+  for index, rows in plan {
+    invariant cloth_left == bought - cloth_taken(plan[..index])
+    invariant every cut in 0..cut_count { pieces[cut] == pieces_within(plan[..index], cut, bought) }
+
+    for at, group in rows.groups {
+      invariant every cut in 0..cut_count {
+        pieces[cut]
+          == pieces_within(plan[..index], cut, bought)
+            + pieces_from(rows, rows.groups[..at], cut, cloth_left)
+      }
+
       pieces[group.cut] += group.count * rows_reached(rows, group.length(), cloth_left)
     }
 

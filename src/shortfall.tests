@@ -72,3 +72,22 @@ test "the losses are the pieces that end past the cloth" {
       == ends.count(end => end > bought)
   }
 }
+
+// The segments are in a 90 cm row, so neither the row's length nor their upright one will do.
+test "a sideways segment needs its width along the cloth" {
+  for (width, length) in [(752, 457), (457, 752)] {
+    piece = Piece { shape: :segment(width), width, length }
+    segments = Cut {
+      ..sample_cuts()[0],
+      piece,
+      count: 2,
+      shares: [Share { order: "Ana", pieces: 2 }],
+    }
+
+    sideways = Group { cut: 0, piece, facing: :sideways, count: 2 }
+    plan = [Rows { count: 1, length: 900, groups: [sideways] }]
+    expect losses([segments], plan, width) == []
+    expect losses([segments], plan, width - 1)
+      == [Loss { order: "Ana", cut: 0, missing: 2, needs: 2 }]
+  }
+}
