@@ -70,6 +70,48 @@ fn pool(size: Str, tier: Str, piece: Piece, per_skirt: Count, wanted: [Wanted]) 
   Cut { size, tier, piece, count, shares }
 }
 
+// The waist, or the lower edge once `tier_count` tiers are sewn on. It's none if that's too long.
+spec fn finished_edge(design: Design, size: SkirtSize, tier_count: Int) -> Length? {
+  if tier_count <= 0 { return size.waist_cm.units }
+  above = try finished_edge(design, size, tier_count - 1)
+  depth = try size.depths_cm.get(tier_count - 1)
+  match try design.tiers.get(tier_count - 1) {
+    :ruffle(gathered) => Length.of((above * gathered.fullness.units + 99) / 100)
+    :circle(ring) => circle.lower_edge(ring, above, depth.units)
+  }
+}
+
+// These pieces are the whole of this tier for one skirt, with nothing over.
+spec fn makes_tier(
+  pieces: [(Piece, Count)],
+  design: Design,
+  size: SkirtSize,
+  tier_index: Int,
+) -> Bool {
+  tier = design.tiers.get(tier_index) else return false
+  depth = size.depths_cm.get(tier_index) else return false
+  seam = design.seam_cm.units
+  below = if tier_index + 1 < design.tiers.size { seam } else { design.hem_cm.units }
+  match tier {
+    :ruffle(_) => {
+      full_length = finished_edge(design, size, tier_index + 1) else return false
+      pieces.sum(((strip, count)) => count * (strip.width - 2 * seam)) == full_length
+        and every (strip, _) in pieces {
+          strip.shape is :strip
+            and strip.width > 2 * seam
+            and strip.length == seam + depth.units + below
+        }
+    }
+    :circle(ring) => {
+      upper_edge = finished_edge(design, size, tier_index) else return false
+      box = circle.segment(ring, upper_edge, depth.units, seam, below) else return false
+      pieces == [
+        (Piece { shape: :segment(box.pitch), width: box.width, length: box.length }, ring.segments),
+      ]
+    }
+  }
+}
+
 // The pieces in one tier of one skirt, each with how many there are of it.
 fn tier_pieces(
   design: Design,
@@ -77,6 +119,14 @@ fn tier_pieces(
   tier_index: Size,
   usable_width: Length,
 ) -> List<(Piece, Count)> {
+  require size.depths_cm.size == design.tiers.size
+  claim if succeeds { makes_tier(result, design, size, tier_index) }
+
+  // A strip is never the reason that a job doesn't fit its fabric.
+  claim if succeeds {
+    every (piece, _) in result { piece.shape is :segment(_) or piece.width <= usable_width }
+  }
+
   seam: Allowance = design.seam_cm.units
   below: Allowance = if tier_index == design.tiers.size - 1 { design.hem_cm.units } else { seam }
   depth: Length = size.depths_cm[tier_index].units
@@ -97,8 +147,13 @@ fn tier_pieces(
 
 // The finished length of the skirt's lower edge, once its first `tier_count` tiers are sewn on.
 fn edge_below(design: Design, size: SkirtSize, tier_count: Size) -> Length {
+  require size.depths_cm.size == design.tiers.size
+  claim if succeeds { finished_edge(design, size, tier_count) == result }
+
   var edge: Length = size.waist_cm.units
   for index, tier in design.tiers[..tier_count] {
+    invariant finished_edge(design, size, index) == edge
+
     lower_edge = match tier {
       :ruffle(gathered) => ruffle.full_length(edge, gathered.fullness)
       :circle(ring) => circle.lower_edge(ring, edge, size.depths_cm[index].units)
