@@ -3,7 +3,7 @@
 import ./circle
 import ./ruffle
 import ./units { Allowance, Count, Length }
-import ./workshop { Design, Fabric, Refusal, SkirtSize, Workshop }
+import ./workshop { Design, Fabric, Order, Refusal, SkirtSize, Workshop }
 
 pub type Shape = strip | segment(pitch: Length)
 
@@ -13,8 +13,17 @@ pub data Piece { shape: Shape, width: Length, length: Length }
 // An order's part of a Cut.
 pub data Share { order: Text, pieces: Count }
 
-// `count` pieces that are all alike. `shares` divides them among the orders, in the job's order.
-pub data Cut { size: Text, tier: Text, piece: Piece, count: Count, shares: List<Share> }
+// `count` pieces that are all alike, of which each skirt takes `per_skirt`. `shares` divides them
+// among the orders, in the job's order. Two tiers may have one name, so `tier_index` says which.
+pub data Cut {
+  size: Text,
+  tier: Text,
+  tier_index: Size,
+  piece: Piece,
+  per_skirt: Count,
+  count: Count,
+  shares: List<Share>,
+}
 
 pub fn Cut.label(self) -> Text { "{@size} {@tier}" }
 
@@ -27,47 +36,204 @@ table Problem | message: Str {
 // The skirts of one order that have some tier of some size in this color.
 data Wanted { order: Text, skirts: Count }
 
+// An order's skirts of this size, if it has any and asks for that tier in this color.
+spec fn asked_for(name: Text, order: Order, color: Str, size: Text, tier_index: Int) -> [Wanted] {
+  if order.colors.get(tier_index) is some(tier_color)
+      and tier_color == color
+      and order.skirts.get(size) is some(skirts) {
+    [Wanted { order: name, skirts }]
+  } else {
+    []
+  }
+}
+
+spec fn who_wants(
+  orders: [MapEntry<Text, Order>],
+  color: Str,
+  size: Text,
+  tier_index: Int,
+) -> [Wanted] {
+  orders.flat_map(entry => asked_for(entry.key, entry.value, color, size, tier_index))
+}
+
+// Each of these orders gets `per_skirt` pieces for each of its skirts, and there are no others.
+spec fn is_shared_among(cut: Cut, wanted: [Wanted]) -> Bool {
+  cut.count == cut.shares.sum(share => share.pieces)
+    and cut.shares.size == wanted.size
+    and every nth, share in cut.shares {
+      share.order == wanted[nth].order and share.pieces == wanted[nth].skirts * cut.per_skirt
+    }
+}
+
+// What one skirt of this size takes from the list for this tier.
+spec fn one_skirt(cuts: [Cut], size: Text, tier_index: Int) -> [(Piece, Count)] {
+  cuts
+    .filter(cut => cut.size == size and cut.tier_index == tier_index)
+    .map(cut => (cut.piece, cut.per_skirt))
+}
+
+// The cut is named for its tier, and is shared among just the orders that want it.
+spec fn is_ordered(cut: Cut, job: Workshop, color: Str) -> Bool {
+  is_shared_among(cut, who_wants(job.orders.entry_list(), color, cut.size, cut.tier_index))
+    and job.design.tiers.get(cut.tier_index) is some(tier)
+    and cut.tier == tier.title()
+}
+
+spec fn has_whole_tier(cuts: [Cut], job: Workshop, size: Text, tier_index: Int) -> Bool {
+  job.sizes.get(size) is some(measured)
+    and makes_tier(one_skirt(cuts, size, tier_index), job.design, measured, tier_index)
+}
+
+// The list has all that the orders need in this color, and nothing else.
+pub spec fn is_list_for(cuts: [Cut], job: Workshop, color: Str) -> Bool {
+  (every cut in cuts { is_ordered(cut, job, color) }) and every size: Text {
+    every tier_index: Size {
+      who_wants(job.orders.entry_list(), color, size, tier_index).is_empty()
+        or has_whole_tier(cuts, job, size, tier_index)
+    }
+  }
+}
+
 pub fn for_fabric(job: Workshop, color: Str, fabric: Fabric) -> List<Cut> {
+  claim if succeeds { is_list_for(result, job, color) }
+
   var cuts = List<Cut>()
-  for (size, tier_index), wanted in tiers_in_color(job, color) {
-    tier = job.design.tiers[tier_index].title()
-    {
-      pieces = tier_pieces(job.design, job.size_named(size), tier_index, fabric.usable_width())
-      for (piece, per_skirt) in pieces { cuts.push(pool(size, tier, piece, per_skirt, wanted)) }
-    } catch problem {
+  tiers = tiers_in_color(job, color)
+  for (size, tier_index), wanted in tiers {
+    invariant every cut in cuts { is_ordered(cut, job, color) }
+    invariant every name: Text {
+      every index: Size {
+        if tiers.has((name, index)) and not _rest.has((name, index)) {
+          has_whole_tier(cuts, job, name, index)
+        } else {
+          one_skirt(cuts, name, index).is_empty()
+        }
+      }
+    }
+
+    more = tier_cuts(job, size, tier_index, wanted, fabric.usable_width()) catch problem {
+      tier = job.design.tiers[tier_index].title()
       fail Refusal { message: "the {size} {tier} in {color} {problem.message}" }
     }
+
+    cuts.append(more)
   }
 
   cuts
 }
 
+spec fn listed(wanted: Map<(Text, Size), List<Wanted>>, size: Text, tier_index: Size) -> [Wanted] {
+  if wanted.get((size, tier_index)) is some(orders) { orders } else { [] }
+}
+
 // Says who wants this color, for each size's name and tier's index.
 fn tiers_in_color(job: Workshop, color: Str) -> Map<(Text, Size), List<Wanted>> {
+  claim every size: Text {
+    every tier_index: Size {
+      listed(result, size, tier_index)
+        == who_wants(job.orders.entry_list(), color, size, tier_index)
+    }
+  }
+
   var wanted = Map<(Text, Size), List<Wanted>>()
   for name, order in job.orders {
-    for tier_index, tier_color in order.colors {
-      if tier_color != color { continue }
-      for size, skirts in order.skirts {
-        wanted.get_or_insert((size, tier_index), []).push(Wanted { order: name, skirts })
+    invariant every size: Text {
+      every tier_index: Size {
+        listed(wanted, size, tier_index) == who_wants(
+          job.orders.entry_list()[..job.orders.size - _rest.size()],
+          color,
+          size,
+          tier_index,
+        )
       }
     }
+
+    add_order(edit wanted, name, order, color)
   }
 
   wanted
 }
 
-fn pool(size: Str, tier: Str, piece: Piece, per_skirt: Count, wanted: [Wanted]) -> Cut {
-  require not wanted.is_empty()
-
-  var shares = List<Share>()
-  for each in wanted {
-    pieces = Count.of(each.skirts * per_skirt) else fail Problem.too_many
-    shares.push(Share { order: each.order, pieces })
+fn add_order(edit wanted: Map<(Text, Size), List<Wanted>>, name: Text, order: Order, color: Str) {
+  claim every size: Text {
+    every tier_index: Size {
+      listed(wanted, size, tier_index)
+        == listed(old wanted, size, tier_index) + asked_for(name, order, color, size, tier_index)
+    }
   }
 
-  count = Count.of(shares.sum(share => share.pieces)) else fail Problem.too_many
-  Cut { size, tier, piece, count, shares }
+  for tier_index, tier_color in order.colors {
+    invariant every size: Text {
+      every index: Size {
+        listed(wanted, size, index)
+          == listed(old wanted, size, index)
+            + if index < tier_index { asked_for(name, order, color, size, index) } else { [] }
+      }
+    }
+
+    if tier_color != color { continue }
+    for size, skirts in order.skirts {
+      invariant every other: Text {
+        every index: Size {
+          listed(wanted, other, index)
+            == listed(old wanted, other, index)
+              + if index < tier_index or (index == tier_index and not _rest.has(other)) {
+                asked_for(name, order, color, other, index)
+              } else {
+                []
+              }
+        }
+      }
+
+      wanted.get_or_insert((size, tier_index), []).push(Wanted { order: name, skirts })
+    }
+  }
+}
+
+// The pieces in one tier of one size, pooled across the orders that want it.
+fn tier_cuts(
+  job: Workshop,
+  size: Text,
+  tier_index: Size,
+  wanted: [Wanted],
+  usable_width: Length,
+) -> List<Cut> {
+  require not wanted.is_empty()
+  claim if succeeds { has_whole_tier(result, job, size, tier_index) }
+  claim if succeeds {
+    every cut in result {
+      cut.size == size
+        and cut.tier_index == tier_index
+        and cut.tier == job.design.tiers[tier_index].title()
+        and is_shared_among(cut, wanted)
+    }
+  }
+
+  tier = job.design.tiers[tier_index].title()
+  pieces = tier_pieces(job.design, job.size_named(size), tier_index, usable_width)
+  var cuts = List<Cut>()
+  for nth, (piece, per_skirt) in pieces {
+    invariant one_skirt(cuts, size, tier_index) == pieces[..nth]
+
+    shares = share_out(per_skirt, wanted)
+    count = Count.of(shares.sum(share => share.pieces)) else fail Problem.too_many
+    cuts.push(Cut { size, tier, tier_index, piece, per_skirt, count, shares })
+  }
+
+  cuts
+}
+
+fn share_out(per_skirt: Count, wanted: [Wanted]) -> List<Share> {
+  claim if succeeds {
+    result.size == wanted.size and every nth, share in result {
+      share.order == wanted[nth].order and share.pieces == wanted[nth].skirts * per_skirt
+    }
+  }
+
+  wanted.map(each => Share {
+    order: each.order,
+    pieces: Count.of(each.skirts * per_skirt) else fail Problem.too_many,
+  })
 }
 
 // The waist, or the lower edge once `tier_count` tiers are sewn on. It's none if that's too long.

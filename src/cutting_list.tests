@@ -18,7 +18,9 @@ test "segments are pooled across orders, with a seam allowance below them" {
     Cut {
       size: "M",
       tier: "flare",
+      tier_index: 0,
       piece: Piece { shape: :segment(615), width: 752, length: 457 },
+      per_skirt: 4,
       count: 12,
       shares: [Share { order: "Ana", pieces: 8 }, Share { order: "Bia", pieces: 4 }],
     },
@@ -79,4 +81,10 @@ test "each order's share of the list is just what its skirts need" (choice: JobC
     expect Map.of(cuts, cut => (cut.pattern(), cut.shares)) == expected
     expect cuts.all(cut => cut.count == cut.shares.sum(share => share.pieces))
   }
+}
+
+test "two tiers with one name keep their own pieces" {
+  job = small_job_with(`"gold"]`, `"red"]`).replace("flare", "frill")
+  expect summary(job, "red") == ["12 M frill 752x457", "12 M frill 1360x180", "3 M frill 1088x180"]
+  expect cuts_in(job, "red").map(cut => (cut.tier_index, cut.per_skirt)) == [(0, 4), (1, 4), (1, 1)]
 }

@@ -1,10 +1,13 @@
+fn cut_of(count: Count, piece: Piece) -> Cut {
+  Cut { size: "M", tier: "frill", tier_index: 0, piece, per_skirt: 1, count, shares: [] }
+}
+
 fn strips(count: Count, width: Length, length: Length) -> Cut {
-  Cut { size: "M", tier: "frill", piece: Piece { shape: :strip, width, length }, count, shares: [] }
+  cut_of(count, Piece { shape: :strip, width, length })
 }
 
 fn segments(count: Count, width: Length, length: Length, pitch: Length) -> Cut {
-  piece = Piece { shape: :segment(pitch), width, length }
-  Cut { size: "M", tier: "flare", piece, count, shares: [] }
+  cut_of(count, Piece { shape: :segment(pitch), width, length })
 }
 
 fn plain(usable_width: Length) -> Cloth { Cloth { usable_width, is_one_way: false } }

@@ -35,7 +35,9 @@ fn sample_cuts() -> List<Cut> {
   [(400, 2, 1), (100, 2, 3)].map(((length, ana, bia)) => Cut {
     size: "M",
     tier: "frill",
+    tier_index: 0,
     piece: Piece { shape: :strip, width: 100, length },
+    per_skirt: 1,
     count: ana + bia,
     shares: [Share { order: "Ana", pieces: ana }, Share { order: "Bia", pieces: bia }],
   })
