@@ -67,7 +67,7 @@ spec fn can_fit(piece: Piece, cloth: Cloth) -> Bool {
 }
 
 // The group holds the very piece that the cutting list asks for, and faces a way that it may.
-spec fn is_faithful(group: Group, cuts: [Cut], cloth: Cloth) -> Bool {
+pub spec fn is_faithful(group: Group, cuts: [Cut], cloth: Cloth) -> Bool {
   group.cut < cuts.size
     and group.piece == cuts[group.cut].piece
     and (group.facing is :upright or (not cloth.is_one_way and group.piece.shape is :segment(_)))

@@ -3,16 +3,57 @@
 import ./cutting_list { Cut }
 import ./layout { Cloth, Rows }
 import ./old_estimate
+import ./shortfall { Loss }
 import ./units { Total }
 import ./workshop { Fabric, Refusal, Workshop }
 
-pub data Plan { color: Text, cloth: Cloth, cuts: List<Cut>, rows: List<Rows>, length: Total }
+pub type Plan {
+  pub readonly color: Text,
+  pub readonly cloth: Cloth,
+  pub readonly cuts: List<Cut>,
+  pub readonly rows: List<Rows>,
+  pub readonly length: Total,
+}
+  // The rows have each order's pieces exactly once, in the measurements that the list gives.
+  claim shortfall.is_plan_for(@rows, @cuts)
+  claim every rows in @rows {
+    layout.is_snug(rows, @cloth.usable_width)
+      and every group in rows.groups { layout.is_faithful(group, @cuts, @cloth) }
+  }
+  // Whoever buys this length can cut every row, with nothing over.
+  claim @length == layout.cloth_taken(@rows)
 
 pub data Purchase { plan: Plan, old_length: Size }
 
-pub fn Purchase.is_short(self) -> Bool { @old_length < @plan.length }
+pub fn Purchase.is_short(self) -> Bool {
+  claim result == (layout.cloth_taken(@plan.rows) > @old_length)
+
+  @old_length < @plan.length
+}
+
+// What the orders would have lacked, had the old estimate been bought.
+pub fn Purchase.losses(self) -> List<Loss> {
+  claim result.is_empty() == not @is_short()
+
+  shortfall.losses(@plan.cuts, @plan.rows, @old_length)
+}
+
+// The plan is for this fabric, and for all that the job's orders need of it.
+spec fn is_for(plan: Plan, job: Workshop, color: Str, fabric: Fabric) -> Bool {
+  plan.color == color
+    and plan.cloth.usable_width == fabric.width_cm.units - 2 * fabric.selvage_cm.units
+    and plan.cloth.is_one_way == fabric.one_way
+    and cutting_list.is_list_for(plan.cuts, job, color)
+}
 
 pub fn compare(job: Workshop) -> List<Purchase> {
+  // Each fabric is bought once, by its own plan.
+  claim if succeeds {
+    result.size == job.fabrics.size and every index, entry in job.fabrics.entry_list() {
+      is_for(result[index].plan, job, entry.key, entry.value)
+    }
+  }
+
   // The plans come first, so that Python never sees a job that's too large to count.
   var plans = List<Plan>()
   for color, fabric in job.fabrics { plans.push(plan_color(job, color, fabric)) }
@@ -27,6 +68,8 @@ pub fn compare(job: Workshop) -> List<Purchase> {
 }
 
 fn plan_color(job: Workshop, color: Str, fabric: Fabric) -> Plan {
+  claim if succeeds { is_for(result, job, color, fabric) }
+
   // Each piece on the cutting list is placed once, between the selvages.
   claim if succeeds {
     every index, cut in result.cuts { layout.times_placed(result.rows, index) == cut.count }
@@ -44,9 +87,6 @@ fn plan_color(job: Workshop, color: Str, fabric: Fabric) -> Plan {
       every group in rows.groups { group.facing is :upright }
     }
   }
-
-  // Whoever buys this length can cut every row, with nothing over.
-  claim if succeeds { result.length == layout.cloth_taken(result.rows) }
 
   cloth = Cloth { usable_width: fabric.usable_width(), is_one_way: fabric.one_way }
   cuts = cutting_list.for_fabric(job, color, fabric)

@@ -92,7 +92,7 @@ fn short_orders(orders: [Text], purchases: [Purchase]) -> Text {
   var by_order = Map.of(orders, order => (copy order, List<List<Text>>()))
   for each in purchases {
     plan = each.plan
-    for loss in shortfall.losses(plan.cuts, plan.rows, each.old_length) {
+    for loss in each.losses() {
       edit lines = by_order.get(loss.order) else panic("the pieces came from these orders")
       name = if lines.is_empty() { loss.order } else { "" }
       cut = plan.cuts[loss.cut]

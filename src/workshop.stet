@@ -42,9 +42,22 @@ pub Workshop is Json
 // The job can't be planned as it's written. The message tells its author what to change.
 pub data Refusal { message: Text }
 
-// In the result, each size and order covers every tier, and every name that an order uses is
-// listed.
+// Pieces are listed a fabric at a time, so a tier with no listed color would never be cut.
+spec fn is_complete(order: Order, job: Workshop) -> Bool {
+  order.colors.size == job.design.tiers.size
+    and (every color in order.colors { job.fabrics.has(color) })
+    and every size, _ in order.skirts { job.sizes.has(size) }
+}
+
 pub fn read(source: [u8]) -> Workshop {
+  claim if succeeds {
+    every _, size in result.sizes { size.depths_cm.size == result.design.tiers.size }
+  }
+
+  claim if succeeds {
+    every _, order in result.orders { is_complete(order, result) }
+  }
+
   workshop = json.decode_strict<Workshop>(source) catch e {
     fail Refusal { message: if e.path.is_empty() { "{e}" } else { "{e.path}: {e.reason}" } }
   }
@@ -66,6 +79,8 @@ pub fn read(source: [u8]) -> Workshop {
 }
 
 fn Workshop.fault_in(self, order: Order) -> Text? {
+  claim (result is none) == is_complete(order, self)
+
   tier_count = @design.tiers.size
   if order.colors.size != tier_count {
     return "needs {tier_count.with_noun("color")}, one for each tier"
