@@ -62,17 +62,32 @@ fn cutting_rows(purchase: Purchase) -> Text {
 type RowListing { lines: List<List<Text>>, row_count: Int = 0, length: Int = 0 }
 
 fn RowListing.add(edit self, rows: Rows, cuts: [Cut]) {
+  // A cutter works from these lines, so each group in the rows gets one, and no line is lost.
+  claim @lines.size == (old @lines).size + rows.groups.size and (old @lines).is_prefix_of(@lines)
+  claim every nth, group in rows.groups {
+    @lines[(old @lines).size + nth][3..] == group_cells(group, cuts)
+  }
+
+  claim @row_count == old @row_count + rows.count
+  claim @length == old @length + rows.count * rows.length
+
   first = @row_count + 1
   last = @row_count + rows.count
   numbers = if first == last { "{first}" } else { "{first}-{last}" }
   var position: List<Text> = [numbers, in_meters(@length), in_centimeters(rows.length)]
   for group in rows.groups {
-    @lines.push(position + ["{group.count} x {cuts[group.cut].label()}"] + placement(group))
+    @lines.push(position + group_cells(group, cuts))
     position = ["", "", ""]
   }
 
   @row_count = last
   @length += rows.count * rows.length
+}
+
+fn group_cells(group: Group, cuts: [Cut]) -> List<Text> {
+  var cells: List<Text> = ["{group.count} x {cuts[group.cut].label()}"]
+  cells.append(placement(group))
+  cells
 }
 
 // The size of a group's pieces as they lie, and how they're turned.
