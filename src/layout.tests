@@ -96,3 +96,55 @@ test "the rows are those of placing one piece at a time" (kinds: List<(Few, Few,
   expect each_row(plan) == expected
   expect total_length(plan) == expected.sum(row => cuts[row[0]].piece.length)
 }
+
+// What this many pieces take across the fabric, side by side, and what they take along it.
+fn extent(piece: Piece, facing: Facing, count: Int) -> (Int, Int) {
+  match (facing, piece.shape) {
+    (:sideways, _) => (count * piece.length, piece.width)
+    (:head_to_tail, :segment(pitch)) => (piece.width + (count - 1) * pitch, piece.length)
+    else => (count * piece.width, piece.length)
+  }
+}
+
+// Lays one piece at a time in rows of their own. Returns none if even one doesn't fit.
+fn cloth_alone(cut: Cut, facing: Facing, usable_width: Int) -> Int? {
+  (width, length) = extent(cut.piece, facing, 1)
+  if width > usable_width { return none }
+  var rows = 1, in_row = 0
+  for _ in 0..cut.count {
+    in_row += 1
+    if extent(cut.piece, facing, in_row).0 > usable_width {
+      rows += 1
+      in_row = 1
+    }
+  }
+
+  rows * length
+}
+
+test "segments face the way that takes the least cloth, and are turned no further on a tie" {
+  for count in 1..=7 {
+    for width in 1..=7 {
+      for length in 1..=7 {
+        for pitch in width.ceil_div(2)..=width {
+          cut = segments(count, width, length, pitch)
+          fitting = Facing.all.filter(facing => cloth_alone(cut, facing, 6) is not none)
+          best = fitting.min_by(facing => cloth_alone(cut, facing, 6) else panic("it fits")) else {
+            expect lay_out([cut], plain(6)) fails TooWide { cut: 0 }
+            continue
+          }
+
+          plan = lay_out([cut], plain(6))
+          expect facings(plan).all(facing => facing == best)
+          expect total_length(plan) == cloth_alone(cut, best, 6)
+        }
+      }
+    }
+  }
+}
+
+// Upright, the segment would be the wider one.
+test "of two pieces that are equally long as they lie, the wider goes first" {
+  plan = lay_out([segments(1, 1600, 500, 1600), strips(1, 900, 1600)], plain(1480))
+  expect each_row(plan) == [[1, 0]]
+}
