@@ -51,6 +51,10 @@ test "a tier that can't be cut or counted is refused by name" {
     message: "the M frill in gold would be over 1,000 km long",
   }
 
+  expect cuts_in(small_job_with("[40, 15]", "[40, 100000000]"), "gold") fails Refusal {
+    message: "the M frill in gold would be over 1,000 km long",
+  }
+
   expect cuts_in(small_job_with(`"M": 2`, `"M": 250000000`), "red") fails Refusal {
     message: "the M flare in red would take over a billion pieces",
   }

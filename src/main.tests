@@ -94,6 +94,20 @@ test "a mistake in the job exits with 1" {
   expect Stdout.out == ""
 }
 
+test "without --all-rows, every color that's short has its rows, and no other" {
+  (red, gold) = (each(5483, 5484), each(2519, 2520))
+  OldEstimator.estimate.answer_next(:ok(Map.of_pairs([("red", Size(red)), ("gold", Size(gold))])))
+  expect run_on(small_job) == 0
+  expect Stdout.out.contains("Cutting rows in red") == (red < 5484)
+  expect Stdout.out.contains("Cutting rows in gold") == (gold < 2520)
+}
+
+test "a wrong command line exits with 2" {
+  Env.arguments = ["--rows", "job.json"]
+  expect main() == 2
+  expect Stdout.out == ""
+}
+
 test "a missing file exits with 2" {
   Env.arguments = ["job.json"]
   expect main() == 2

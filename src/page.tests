@@ -134,7 +134,8 @@ fn listing(lines: [Text]) -> Listing {
   Listing { heading: lines[0], rows, mark }
 }
 
-fn pieces(row: [Text]) -> Pieces {
+// Reads the cells for one group of pieces.
+pub fn pieces(row: [Text]) -> Pieces {
   (count, label) = halves(row[0], " x ")
   (across, along) = dimensions(row[1])
   turn: Turn = match row[2..] {

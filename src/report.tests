@@ -1,9 +1,12 @@
 import json
+import ./cutting_list { Piece }
 import ./jobs { JobChoice }
+import ./layout { Facing }
 import ./model { Pattern }
 import ./old_estimate { OldEstimator }
 import ./page { Lack, Listing, Mark, Page, Pieces }
 import ./samples { small_job, small_job_with }
+import ./units { Count }
 import ./workshop { Refusal, Workshop }
 
 fn report_on(source: [u8]) -> Text {
@@ -57,6 +60,33 @@ test "a strip beside a segment has a line of its own" {
     13-21      5.484 m  18.0 cm  1 x M frill         136.0 x 18.0 cm
 
     """)
+}
+
+test "a group of any size is printed as it lies" (piece: Piece, count: Count) {
+  cut = Cut { size: "M", tier: "flare", tier_index: 0, piece, per_skirt: 1, count, shares: [] }
+  upright = Pieces {
+    count,
+    label: "M flare",
+    across: piece.width,
+    along: piece.length,
+    turn: :upright,
+  }
+
+  facing: Facing = if piece.shape is :strip { :upright } else { each(Facing.all) }
+  line = page.pieces(group_cells(Group { cut: 0, piece, facing, count }, [cut]))
+  expect line == match (facing, piece.shape) {
+    (:sideways, _) => Pieces {
+      ..upright,
+      across: piece.length,
+      along: piece.width,
+      turn: :sideways,
+    }
+    (:head_to_tail, :segment(pitch)) if count > 1 => Pieces {
+      ..upright,
+      turn: :head_to_tail(pitch),
+    }
+    else => upright
+  }
 }
 
 // The rest of this file prints generated jobs, and checks the page against the plain model.

@@ -37,3 +37,25 @@ print(json.dumps(job))
 END
 "$PROGRAM" bespoke.json > report
 grep -q ' of 3,000 orders would have run short$' report
+
+# Its printed rows have each customer's four segments, and add up to the cutting lengths.
+"$PROGRAM" --all-rows bespoke.json > report
+python3 - report <<'END'
+import collections, re, sys
+
+with open(sys.argv[1]) as file:
+    colors, _, *listings = file.read().split("\n\n")
+segments, lengths = collections.Counter(), {}
+for listing in listings:
+    color = listing.split()[3]
+    lengths[color] = 0
+    for line in listing.splitlines():
+        if start := re.match(r" *(\d+)(?:-(\d+))? +[\d.]+ m +(\d+)\.(\d) cm", line):
+            rows = int(start[2] or start[1]) - int(start[1]) + 1
+            lengths[color] += rows * int(start[3] + start[4])
+        if pieces := re.search(r"(\d+) x size (\d+) flare", line):
+            segments[int(pieces[2])] += rows * int(pieces[1])
+assert segments == dict.fromkeys(range(3000), 4)
+table = [line.split() for line in colors.splitlines()[1:]]
+assert lengths == {cells[0]: int(cells[3].replace(".", "")) for cells in table}
+END
