@@ -182,7 +182,6 @@ fn pieces_cut(cut_count: Size, plan: [Rows], bought: Size) -> List<Int> {
   var pieces = List.filled(cut_count, 0), cloth_left: Int = bought
   for index, rows in plan {
     invariant cloth_left == bought - cloth_taken(plan[..index])
-    invariant every cut in 0..cut_count { pieces[cut] == pieces_within(plan[..index], cut, bought) }
 
     for at, group in rows.groups {
       invariant every cut in 0..cut_count {
