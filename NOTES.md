@@ -36,5 +36,6 @@
 - In the row where the old estimate runs out, a piece that ends within the cloth isn't missing.
 - Names are matched exactly, including their case. An unknown field, or a size, color or order that's
   listed twice, refuses the job.
+- Two tiers may have the same name. Their pieces are counted apart, but are labeled alike.
 - So that the arithmetic stays exact, a job is refused if one edge or piece is over 1,000 km, a number
   or a count of alike pieces is over a billion, or one color comes to over a billion km.
