@@ -79,23 +79,35 @@ spec fn is_ordered(cut: Cut, job: Workshop, color: Str) -> Bool {
     and cut.tier == tier.title()
 }
 
-spec fn has_whole_tier(cuts: [Cut], job: Workshop, size: Text, tier_index: Int) -> Bool {
+spec fn has_whole_tier(
+  cuts: [Cut],
+  job: Workshop,
+  size: Text,
+  tier_index: Int,
+  usable_width: Int,
+) -> Bool {
   job.sizes.get(size) is some(measured)
-    and makes_tier(one_skirt(cuts, size, tier_index), job.design, measured, tier_index)
+    and makes_tier(
+      one_skirt(cuts, size, tier_index),
+      job.design,
+      measured,
+      tier_index,
+      usable_width,
+    )
 }
 
 // The list has all that the orders need in this color, and nothing else.
-pub spec fn is_list_for(cuts: [Cut], job: Workshop, color: Str) -> Bool {
+pub spec fn is_list_for(cuts: [Cut], job: Workshop, color: Str, usable_width: Int) -> Bool {
   (every cut in cuts { is_ordered(cut, job, color) }) and every size: Text {
     every tier_index: Size {
       who_wants(job.orders.entry_list(), color, size, tier_index).is_empty()
-        or has_whole_tier(cuts, job, size, tier_index)
+        or has_whole_tier(cuts, job, size, tier_index, usable_width)
     }
   }
 }
 
 pub fn for_fabric(job: Workshop, color: Str, fabric: Fabric) -> List<Cut> {
-  claim if succeeds { is_list_for(result, job, color) }
+  claim if succeeds { is_list_for(result, job, color, fabric.usable_width()) }
 
   var cuts = List<Cut>()
   tiers = tiers_in_color(job, color)
@@ -104,7 +116,7 @@ pub fn for_fabric(job: Workshop, color: Str, fabric: Fabric) -> List<Cut> {
     invariant every name: Text {
       every index: Size {
         if tiers.has((name, index)) and not _rest.has((name, index)) {
-          has_whole_tier(cuts, job, name, index)
+          has_whole_tier(cuts, job, name, index, fabric.usable_width())
         } else {
           one_skirt(cuts, name, index).is_empty()
         }
@@ -199,7 +211,7 @@ fn tier_cuts(
   usable_width: Length,
 ) -> List<Cut> {
   require not wanted.is_empty()
-  claim if succeeds { has_whole_tier(result, job, size, tier_index) }
+  claim if succeeds { has_whole_tier(result, job, size, tier_index, usable_width) }
   claim if succeeds {
     every cut in result {
       cut.size == size
@@ -247,12 +259,13 @@ spec fn finished_edge(design: Design, size: SkirtSize, tier_count: Int) -> Lengt
   }
 }
 
-// These pieces are the whole of this tier for one skirt, with nothing over.
+// These pieces are the whole of this tier for one skirt, with nothing over and no needless strip.
 spec fn makes_tier(
   pieces: [(Piece, Count)],
   design: Design,
   size: SkirtSize,
   tier_index: Int,
+  usable_width: Int,
 ) -> Bool {
   tier = design.tiers.get(tier_index) else return false
   depth = size.depths_cm.get(tier_index) else return false
@@ -262,6 +275,7 @@ spec fn makes_tier(
     :ruffle(_) => {
       full_length = finished_edge(design, size, tier_index + 1) else return false
       pieces.sum(((strip, count)) => count * (strip.width - 2 * seam)) == full_length
+        and (pieces.sum(((_, count)) => count) - 1) * (usable_width - 2 * seam) < full_length
         and every (strip, _) in pieces {
           strip.shape is :strip
             and strip.width > 2 * seam
@@ -286,7 +300,7 @@ fn tier_pieces(
   usable_width: Length,
 ) -> List<(Piece, Count)> {
   require size.depths_cm.size == design.tiers.size
-  claim if succeeds { makes_tier(result, design, size, tier_index) }
+  claim if succeeds { makes_tier(result, design, size, tier_index, usable_width) }
 
   // A strip is never the reason that a job doesn't fit its fabric.
   claim if succeeds {

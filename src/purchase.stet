@@ -43,7 +43,7 @@ spec fn is_for(plan: Plan, job: Workshop, color: Str, fabric: Fabric) -> Bool {
   plan.color == color
     and plan.cloth.usable_width == fabric.width_cm.units - 2 * fabric.selvage_cm.units
     and plan.cloth.is_one_way == fabric.one_way
-    and cutting_list.is_list_for(plan.cuts, job, color)
+    and cutting_list.is_list_for(plan.cuts, job, color, plan.cloth.usable_width)
 }
 
 pub fn compare(job: Workshop) -> List<Purchase> {
