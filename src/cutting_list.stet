@@ -128,6 +128,18 @@ pub fn for_fabric(job: Workshop, color: Str, fabric: Fabric) -> List<Cut> {
       fail Refusal { message: "the {size} {tier} in {color} {problem.message}" }
     }
 
+    // The new cuts are all for this size and tier, so they leave the others as they were.
+    prove every name: Text {
+      every index: Size {
+        one_skirt(cuts + more, name, index)
+          == if name == size and index == tier_index {
+            one_skirt(more, name, index)
+          } else {
+            one_skirt(cuts, name, index)
+          }
+      }
+    }
+
     cuts.append(more)
   }
 
