@@ -94,6 +94,12 @@ test "a mistake in the job exits with 1" {
   expect Stdout.out == ""
 }
 
+// A line with no name continues the order above it, so this order's losses would read as Ana's.
+test "an order with no name is refused" {
+  expect run_on(small_job_with("Bia", "")) == 1
+  expect Stdout.out == ""
+}
+
 test "without --all-rows, every color that's short has its rows, and no other" {
   (red, gold) = (each(5483, 5484), each(2519, 2520))
   OldEstimator.estimate.answer_next(:ok(Map.of_pairs([("red", Size(red)), ("gold", Size(gold))])))
