@@ -1,4 +1,5 @@
 import glue
+import json
 import system { FakeDisk, FakeEnv, FakeLog, FakeStdout }
 import ./old_estimate { OldEstimator }
 import ./samples { small_job, small_job_with }
@@ -98,6 +99,33 @@ test "a mistake in the job exits with 1" {
 test "an order with no name is refused" {
   expect run_on(small_job_with("Bia", "")) == 1
   expect Stdout.out == ""
+}
+
+// What a name may be made of, such as one that's pasted from a spreadsheet or a web page.
+table Mark         | text: Str  | shows: Bool {
+  letter           | "Q"        | true
+  ideograph        | "紅"       | true
+  symbol           | "#"        | true
+  space            | " "        | false
+  no_break_space   | "\u{a0}"   | false
+  wide_space       | "\u{3000}" | false
+  soft_hyphen      | "\u{ad}"   | false
+  zero_width_space | "\u{200b}" | false
+  direction_mark   | "\u{200e}" | false
+  byte_order_mark  | "\u{feff}" | false
+}
+
+test "a name is refused unless it shows on the line for its loss" (marks: [Mark?; 3]) {
+  used = marks.filter_map(mark => mark)
+  name = used.map(mark => mark.text).join("")
+  exit_code = run_on(small_job_with(json.quote(each("Bia", "red", "M", "flare")), json.quote(name)))
+  shown = used.first_where(mark => mark.shows) else {
+    expect (exit_code, Stdout.out) == (1, "")
+    return
+  }
+
+  expect exit_code == 0
+  expect Stdout.out.lines().any(line => line.ends_with("4 of 4") and line.contains(shown.text))
 }
 
 test "without --all-rows, every color that's short has its rows, and no other" {
