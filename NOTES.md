@@ -34,8 +34,8 @@
   sideways, whichever would take the least cloth in rows of their own. A tie leaves them upright.
 - A segment that doesn't fit the fabric refuses the whole job. It's never split into more segments.
 - In the row where the old estimate runs out, a piece that ends within the cloth isn't missing.
-- Names are matched exactly, including their case. An unknown field, or a size, color or order that's
-  listed twice, refuses the job.
+- Names are matched exactly, including their case. An unknown field, a name with nothing visible in
+  it, or a size, color or order that's listed twice, refuses the job.
 - Two tiers may have the same name. Their pieces are counted apart, but are labeled alike.
 - So that the arithmetic stays exact, a job is refused if one edge or piece is over 1,000 km, a number
   or a count of alike pieces is over a billion, or one color comes to over a billion km.

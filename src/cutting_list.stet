@@ -3,7 +3,7 @@
 import ./circle
 import ./ruffle
 import ./units { Allowance, Count, Length }
-import ./workshop { Design, Fabric, Order, Refusal, SkirtSize, Workshop }
+import ./workshop { Design, Fabric, Name, Order, Refusal, SkirtSize, Workshop }
 
 pub type Shape = strip | segment(pitch: Length)
 
@@ -48,7 +48,7 @@ spec fn asked_for(name: Text, order: Order, color: Str, size: Text, tier_index: 
 }
 
 spec fn who_wants(
-  orders: [MapEntry<Text, Order>],
+  orders: [MapEntry<Name, Order>],
   color: Str,
   size: Text,
   tier_index: Int,

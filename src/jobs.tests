@@ -1,7 +1,7 @@
 // Makes up whole jobs for the generated tests. They're small, but they have narrow fabric and few
 // segments too, so some have to be refused.
 import ./units { Centimeters, Count, LengthCm }
-import ./workshop { Circle, Design, Fabric, Order, Ratio, Ruffle, SkirtSize, Tier, Workshop }
+import ./workshop { Circle, Design, Fabric, Name, Order, Ratio, Ruffle, SkirtSize, Tier, Workshop }
 
 type Few = Int where 0 <= it <= 3
 type Several = Int where 0 <= it <= 10
@@ -73,7 +73,7 @@ pub fn JobChoice.job(self) -> Workshop {
   count = @tier_count
   small_depths: List<LengthCm> = List.filled_by(count, index => cm(1 + @tiers[index].small_depth))
   large_depths: List<LengthCm> = List.filled_by(count, index => cm(1 + @tiers[index].large_depth))
-  var orders = Map<Text, Order>()
+  var orders = Map<Name, Order>()
   for index, order in @orders {
     var skirts = Map<Text, Count>()
     if order.small > 0 { skirts["S"] = order.small }

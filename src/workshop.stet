@@ -1,15 +1,23 @@
 // The file that describes a job: one design, its sizes, the fabrics and the customers' orders.
 import json { Json }
+import unicode
 import ./units { AllowanceCm, Count, Length, LengthCm }
+
+// The report needs something to print, since it leaves a name out to mean "the same as above".
+pub type Name = Text where is_visible(it), "can't be blank"
+
+fn is_visible(text: Str) -> Bool {
+  text.chars.any(char => not char.is_space() and not unicode.is_default_ignorable(char))
+}
 
 // How many times longer a ruffle is than the edge that it's gathered onto.
 pub type Ratio = Decimal(2)
 pub type Fullness = Ratio where 1 <= it <= 10_000_000
 
-pub data Ruffle { name: Text, fullness: Fullness }
+pub data Ruffle { name: Name, fullness: Fullness }
 
 // A ring, or part of one. 360 degrees is a full circle skirt, and 720 a double one.
-pub data Circle { name: Text, degrees: Count, segments: Count }
+pub data Circle { name: Name, degrees: Count, segments: Count }
   where degrees <= 180 * segments, "needs a segment for every 180 degrees"
 
 pub type Tier = ruffle(Ruffle) | circle(Circle)
@@ -32,9 +40,9 @@ pub data Order { colors: List<Text>, skirts: Map<Text, Count> }
 // Sizes and orders are listed by name, and fabrics by color.
 pub data Workshop {
   design: Design,
-  sizes: Map<Text, SkirtSize>,
-  fabrics: Map<Text, Fabric>,
-  orders: Map<Text, Order>,
+  sizes: Map<Name, SkirtSize>,
+  fabrics: Map<Name, Fabric>,
+  orders: Map<Name, Order>,
 }
 
 pub Workshop is Json

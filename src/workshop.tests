@@ -33,6 +33,11 @@ test "impossible measurements are refused" {
   expect refusal(`"M": 1`, `"M": -1`) == "orders.Bia.skirts.M: must be 1 to 1000000000"
 }
 
+test "a blank name is refused, with where it is" {
+  expect refusal("Bia", "") == "orders.: its name can't be blank"
+  expect refusal("frill", " ") == "design.tiers[1].name: can't be blank"
+}
+
 test "nothing is guessed or silently dropped" {
   expect refusal(`, "one_way": true`, "") == "fabrics.red.one_way: is needed"
   expect refusal(`"one_way": true`, `"one_way": true, "nap": true`)
