@@ -7,7 +7,7 @@ import ./old_estimate { OldEstimator }
 import ./page { Lack, Listing, Mark, Page, Pieces }
 import ./samples { small_job, small_job_with }
 import ./units { Count }
-import ./workshop { Refusal, Workshop }
+import ./workshop { Order, Refusal, Ruffle, SkirtSize, Tier, Workshop }
 
 fn report_on(source: [u8]) -> Text {
   job = workshop.read(source)
@@ -60,6 +60,32 @@ test "a strip beside a segment has a line of its own" {
     13-21      5.484 m  18.0 cm  1 x M frill         136.0 x 18.0 cm
 
     """)
+}
+
+// The labels in the rows for a skirt of each size, whose tiers are all red ruffles of one depth.
+fn labels(sizes: [Text], tiers: [Text]) -> Set<Text> {
+  var job = workshop.read(small_job)
+  job.design.tiers = tiers.map(name => Tier.ruffle(Ruffle { name, fullness: 2 }))
+  job.sizes.clear()
+  var order = Order { colors: List.filled(tiers.size, "red"), skirts: Map() }
+  for size in sizes {
+    job.sizes[size] = SkirtSize { waist_cm: 70, depths_cm: List.filled(tiers.size, 20) }
+    order.skirts[size] = 1
+  }
+
+  job.orders = Map.of_pairs([("Ana", order)])
+  listings = page.read(report_on(json.encode(job))).listings.values()
+  Set.of(listings[0].rows.flat_map(rows => rows.pieces.map(pieces => copy pieces.label)))
+}
+
+test "tiers that would be labeled alike are numbered" {
+  expect labels(["M"], ["frill", "frill"]) == Set.of(["M frill (tier 1)", "M frill (tier 2)"])
+  expect labels(["M", "M long"], ["frill", "long frill"]) == Set.of([
+    "M frill (tier 1)",
+    "M long frill (tier 1)",
+    "M long frill (tier 2)",
+    "M long long frill (tier 2)",
+  ])
 }
 
 test "a group of any size is printed as it lies" (piece: Piece, count: Count) {
