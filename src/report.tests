@@ -88,6 +88,32 @@ test "tiers that would be labeled alike are numbered" {
   ])
 }
 
+// Names that can run together, look alike, or look like a tier that's been numbered.
+table SizeName | text: Str {
+  medium       | "M"
+  tall         | "M long"
+  large        | "L"
+}
+
+table TierName | text: Str {
+  frill        | "frill"
+  long_frill   | "long frill"
+  padded       | "frill "
+  pasted       | "fri\u{200b}ll"
+  numbered     | "frill (tier 1)"
+  band         | "band"
+}
+
+test "each tier of each size has a label of its own" (
+  size_names: [SizeName; 3],
+  tier_names: [TierName; 4],
+) {
+  sizes = Set.of(size_names.map(name => copy name.text)).keys()
+  tiers = tier_names[..each(1..=4)].map(name => copy name.text)
+  as_seen = labels(sizes, tiers).map(label => label.replace("\u{200b}", ""))
+  expect Set.of(as_seen).size == sizes.size * tiers.size
+}
+
 test "a group of any size is printed as it lies" (piece: Piece, count: Count) {
   cut = Cut { size: "M", tier: "flare", tier_index: 0, piece, per_skirt: 1, count, shares: [] }
   upright = Pieces {
