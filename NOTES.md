@@ -36,6 +36,7 @@
 - In the row where the old estimate runs out, a piece that ends within the cloth isn't missing.
 - Names are matched exactly, including their case. An unknown field, a name with nothing visible in
   it, or a size, color or order that's listed twice, refuses the job.
-- Two tiers may have the same name. Their pieces are counted apart, but are labeled alike.
+- Pieces are labeled by size and tier. If two labels would read alike, apart from case and spacing,
+  as when tiers share a name, then every tier gets its number from the waist: "M frill (tier 2)".
 - So that the arithmetic stays exact, a job is refused if one edge or piece is over 1,000 km, a number
   or a count of alike pieces is over a billion, or one color comes to over a billion km.

@@ -14,7 +14,7 @@ pub data Piece { shape: Shape, width: Length, length: Length }
 pub data Share { order: Text, pieces: Count }
 
 // `count` pieces that are all alike, of which each skirt takes `per_skirt`. `shares` divides them
-// among the orders, in the job's order. Two tiers may have one name, so `tier_index` says which.
+// among the orders, in the job's order. `tier_index` is their tier's place in the design.
 pub data Cut {
   size: Text,
   tier: Text,
@@ -25,7 +25,7 @@ pub data Cut {
   shares: List<Share>,
 }
 
-pub fn Cut.label(self) -> Text { "{@size} {@tier}" }
+pub fn Cut.label(self) -> Text { workshop.label(@size, @tier) }
 
 table Problem | message: Str {
   too_long    | "would be over 1,000 km long"
@@ -124,8 +124,8 @@ pub fn for_fabric(job: Workshop, color: Str, fabric: Fabric) -> List<Cut> {
     }
 
     more = tier_cuts(job, size, tier_index, wanted, fabric.usable_width()) catch problem {
-      tier = job.design.tiers[tier_index].title()
-      fail Refusal { message: "the {size} {tier} in {color} {problem.message}" }
+      label = workshop.label(size, job.design.tiers[tier_index].title())
+      fail Refusal { message: "the {label} in {color} {problem.message}" }
     }
 
     // The new cuts are all for this size and tier, so they leave the others as they were.

@@ -89,6 +89,10 @@ test "each order's share of the list is just what its skirts need" (choice: JobC
 
 test "two tiers with one name keep their own pieces" {
   job = small_job_with(`"gold"]`, `"red"]`).replace("flare", "frill")
-  expect summary(job, "red") == ["12 M frill 752x457", "12 M frill 1360x180", "3 M frill 1088x180"]
+  expect summary(job, "red") == [
+    "12 M frill (tier 1) 752x457",
+    "12 M frill (tier 2) 1360x180",
+    "3 M frill (tier 2) 1088x180",
+  ]
   expect cuts_in(job, "red").map(cut => (cut.tier_index, cut.per_skirt)) == [(0, 4), (1, 4), (1, 1)]
 }

@@ -80,6 +80,7 @@ fn labels(sizes: [Text], tiers: [Text]) -> Set<Text> {
 
 test "tiers that would be labeled alike are numbered" {
   expect labels(["M"], ["frill", "frill"]) == Set.of(["M frill (tier 1)", "M frill (tier 2)"])
+  expect labels(["M"], ["frill", "Frill "]) == Set.of(["M frill (tier 1)", "M Frill (tier 2)"])
   expect labels(["M", "M long"], ["frill", "long frill"]) == Set.of([
     "M frill (tier 1)",
     "M long frill (tier 1)",

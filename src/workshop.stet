@@ -4,10 +4,10 @@ import unicode
 import ./units { AllowanceCm, Count, Length, LengthCm }
 
 // The report needs something to print, since it leaves a name out to mean "the same as above".
-pub type Name = Text where is_visible(it), "can't be blank"
+pub type Name = Text where it.chars.any(char => is_visible(char)), "can't be blank"
 
-fn is_visible(text: Str) -> Bool {
-  text.chars.any(char => not char.is_space() and not unicode.is_default_ignorable(char))
+fn is_visible(char: Char) -> Bool {
+  not char.is_space() and not unicode.is_default_ignorable(char)
 }
 
 // How many times longer a ruffle is than the edge that it's gathered onto.
@@ -66,8 +66,12 @@ pub fn read(source: [u8]) -> Workshop {
     every _, order in result.orders { is_complete(order, result) }
   }
 
-  workshop = json.decode_strict<Workshop>(source) catch e {
+  var workshop = json.decode_strict<Workshop>(source) catch e {
     fail Refusal { message: if e.path.is_empty() { "{e}" } else { "{e.path}: {e.reason}" } }
+  }
+
+  if workshop.has_alike_labels() {
+    for index, edit tier in workshop.design.tiers { tier.add_number(index + 1) }
   }
 
   tier_count = workshop.design.tiers.size
@@ -103,6 +107,34 @@ fn Workshop.fault_in(self, order: Order) -> Text? {
   }
 
   none
+}
+
+// What the report calls the pieces for this tier of this size.
+pub fn label(size: Str, tier: Str) -> Text { "{size} {tier}" }
+
+// Tiers may share a name, and names may run together, as "M long" "frill" and "M" "long frill" do.
+fn Workshop.has_alike_labels(self) -> Bool {
+  var seen = Set<Text>()
+  for size, _ in @sizes {
+    for tier in @design.tiers {
+      var visible = ""
+      for char in label(size, tier.title()).chars {
+        if is_visible(char) { visible.push_char(char) }
+      }
+
+      if not seen.add(unicode.name_key(visible)) { return true }
+    }
+  }
+
+  false
+}
+
+fn Tier.add_number(edit self, number: Int) {
+  name: Name = "{unicode.trim(@title())} (tier {number})"
+  match edit self {
+    :ruffle(ruffle) => ruffle.name = name
+    :circle(circle) => circle.name = name
+  }
 }
 
 pub fn Workshop.size_named(self, name: Str) -> read SkirtSize {
