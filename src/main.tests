@@ -1,8 +1,10 @@
 import glue
 import json
+import sim
 import system { FakeDisk, FakeEnv, FakeLog, FakeStdout }
 import ./old_estimate { OldEstimator }
 import ./samples { small_job, small_job_with }
+import ./workshop { Workshop }
 
 with Env = FakeEnv.new(),
   Fs, Disk = FakeDisk.new(),
@@ -152,5 +154,19 @@ test "a failure in Python exits with 3" {
   OldEstimator.estimate.answer_next(:failed(glue.LibraryError { message: "overflow" }))
   expect run_on(small_job) == 3
   expect Log.lines == ["skirts: the old estimator failed: overflow"]
+  expect Stdout.out == ""
+}
+
+// If Python's process ends during a call, the call panics.
+type DyingEstimator {}
+
+DyingEstimator is OldEstimator {
+  fn estimate(self, _workshop: Workshop) -> OldEstimator.estimate { panic("its process ended") }
+}
+
+test "a crash in Python exits with 3" with OldEstimator = DyingEstimator {} {
+  sim.allow_panics(1)
+  expect run_on(small_job) == 3
+  expect Log.lines == ["skirts: the old estimator failed: it stopped without an answer"]
   expect Stdout.out == ""
 }
