@@ -1,6 +1,7 @@
 // Asks the workshop's older estimator, legacy/estimator.py, what it would have bought.
 // old_estimate.py answers the port.
 import glue
+import tasks
 import ./workshop { Workshop }
 
 pub port OldEstimator {
@@ -14,7 +15,12 @@ pub data NoEstimate { reason: Text }
 pub fn purchases(workshop: Workshop) -> List<Size> {
   claim if succeeds { result.size == workshop.fabrics.size }
 
-  by_color = match OldEstimator.estimate(workshop) {
+  // The call panics if Python's process ends before it answers.
+  reply = tasks.isolated(() => OldEstimator.estimate(workshop)) catch _ {
+    fail NoEstimate { reason: "it stopped without an answer" }
+  }
+
+  by_color = match reply {
     :ok(answer) => answer
     :failed(error) => fail NoEstimate { reason: error.message }
     :timed_out | :canceled => fail NoEstimate { reason: "it was interrupted" }
