@@ -33,6 +33,7 @@ pub fn Purchase.is_short(self) -> Bool {
 
 // What the orders would have lacked, had the old estimate been bought.
 pub fn Purchase.losses(self) -> List<Loss> {
+  claim shortfall.are_the_losses(result, @plan.cuts, @plan.rows, @old_length)
   claim result.is_empty() == not @is_short()
 
   shortfall.losses(@plan.cuts, @plan.rows, @old_length)

@@ -116,30 +116,43 @@ spec fn missing_from(found: [Loss], cut: Int) -> Int {
   found.sum(loss => if loss.cut == cut { loss.missing } else { 0 })
 }
 
-// Earlier orders get their pieces first, so the last ones bear the loss.
-pub fn losses(cuts: [Cut], plan: [Rows], bought: Size) -> List<Loss> {
-  // Every order that would have lost a piece is named, and no other.
-  claim every index, cut in cuts {
+// Every order that would have lost a piece is named.
+spec fn names_every_loss(found: [Loss], cuts: [Cut], plan: [Rows], bought: Int) -> Bool {
+  every index, cut in cuts {
     every nth in 0..cut.shares.size {
       if wanted_by(cut, nth + 1) > pieces_within(plan, index, bought) {
-        any loss in result {
+        any loss in found {
           loss.cut == index and is_loss_of(loss, cut, nth, pieces_within(plan, index, bought))
         }
       }
     }
   }
+}
 
-  claim every loss in result {
+spec fn names_no_other(found: [Loss], cuts: [Cut], plan: [Rows], bought: Int) -> Bool {
+  every loss in found {
     loss.cut < cuts.size and any nth in 0..cuts[loss.cut].shares.size {
       is_loss_of(loss, cuts[loss.cut], nth, pieces_within(plan, loss.cut, bought))
     }
   }
+}
 
-  // No piece is reported missing twice.
-  claim every index, cut in cuts {
-    missing_from(result, index)
+spec fn counts_each_piece_once(found: [Loss], cuts: [Cut], plan: [Rows], bought: Int) -> Bool {
+  every index, cut in cuts {
+    missing_from(found, index)
       == max(0, cut.shares.sum(share => share.pieces) - pieces_within(plan, index, bought))
   }
+}
+
+pub spec fn are_the_losses(found: [Loss], cuts: [Cut], plan: [Rows], bought: Int) -> Bool {
+  names_every_loss(found, cuts, plan, bought)
+    and names_no_other(found, cuts, plan, bought)
+    and counts_each_piece_once(found, cuts, plan, bought)
+}
+
+// Earlier orders get their pieces first, so the last ones bear the loss.
+pub fn losses(cuts: [Cut], plan: [Rows], bought: Size) -> List<Loss> {
+  claim are_the_losses(result, cuts, plan, bought)
 
   // Nobody is told that their skirts are safe when the cloth is short, or alarmed when it isn't.
   claim if is_plan_for(plan, cuts) { result.is_empty() == (cloth_taken(plan) <= bought) }
