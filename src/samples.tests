@@ -22,3 +22,8 @@ pub fn small_job_with(part: Str, replacement: Str) -> Text {
   expect small_job.contains(part)
   small_job.replace(part, replacement)
 }
+
+// The small job, with more fields on its red fabric.
+pub fn small_job_with_red(fields: Str) -> Text {
+  small_job_with(`"one_way": true`, `"one_way": true, ` + fields)
+}

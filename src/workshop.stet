@@ -30,9 +30,22 @@ pub data Design { seam_cm: AllowanceCm, hem_cm: AllowanceCm, tiers: List<Tier> }
 // Finished measurements, with a depth for each tier.
 pub data SkirtSize { waist_cm: LengthCm, depths_cm: List<LengthCm> }
 
+pub type Percent = Decimal(1)
+pub type ShrinkPercent = Percent where 0 <= it <= 50
+
 // There's a selvage on each edge. `one_way` has no default, since a wrong guess would spoil cloth.
-pub data Fabric { width_cm: LengthCm, selvage_cm: AllowanceCm, one_way: Bool }
-  where 2 * selvage_cm.units < width_cm.units, "has nothing left between its selvages"
+// The optional fields get their defaults later, since the report has to know if they were written.
+pub data Fabric {
+  width_cm: LengthCm,
+  selvage_cm: AllowanceCm,
+  one_way: Bool,
+  bolt_cm: LengthCm? = none,
+  step_cm: LengthCm? = none,
+  shelf_cm: List<LengthCm>? = none,
+  shrink_percent: ShrinkPercent? = none,
+} where 2 * selvage_cm.units < width_cm.units, "has nothing left between its selvages"
+
+pub Fabric is Json { null_is_none = false }
 
 // A color for each tier, and how many skirts of each size.
 pub data Order { colors: List<Text>, skirts: Map<Text, Count> }

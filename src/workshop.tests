@@ -1,4 +1,4 @@
-import ./samples { small_job, small_job_with }
+import ./samples { small_job, small_job_with, small_job_with_red }
 
 fn refusal(part: Str, replacement: Str) -> Text {
   _ = read(small_job_with(part, replacement)) catch e { return e.message }
@@ -43,4 +43,31 @@ test "nothing is guessed or silently dropped" {
   expect refusal(`"one_way": true`, `"one_way": true, "nap": true`)
     == "fabrics.red.nap: line 8: the name at column 64 isn't allowed here"
   expect refusal(`"Bia"`, `"Ana"`) == "orders.Ana: appears twice"
+}
+
+fn red_with(fields: Str) -> Fabric {
+  read(small_job_with_red(fields)).fabrics.get("red") else panic("the job has that color")
+}
+
+test "a fabric may have a bolt, a step, a shelf and shrinkage" {
+  red = red_with(`"bolt_cm": 2500, "step_cm": 12.5, "shelf_cm": [90.5, 6], "shrink_percent": 2.5`)
+  expect (red.bolt_cm?.units, red.step_cm?.units, red.shrink_percent?.units) == (25_000, 125, 25)
+  expect red.shelf_cm.map(shelf => shelf.map(length => length.units)) == [905, 60]
+  expect red_with(`"bolt_cm": 100000000, "step_cm": 0.1, "shrink_percent": 50`) succeeds
+  expect red_with(`"shelf_cm": [], "shrink_percent": 0`) succeeds
+}
+
+test "a bad bolt, step, shelf or shrinkage is refused by name" {
+  not_lengths: List<Text> = ["0", "-1", "100000000.1", "2.25", "null", "true", `"wide"`]
+  for (field, values) in [
+    ("bolt_cm", not_lengths),
+    ("step_cm", not_lengths),
+    ("shelf_cm", not_lengths + not_lengths.map(value => "[30, {value}]")),
+    ("shrink_percent", ["-0.1", "50.1", "2.25", "null", "true", `"3%"`]),
+  ] {
+    for value in values {
+      message = refusal(`"one_way": true`, "\"one_way\": true, \"{field}\": {value}")
+      expect message.starts_with("fabrics.red.{field}")
+    }
+  }
 }
