@@ -16,7 +16,7 @@ Options is cli.Cli { job as "JOB", all_rows as "--all-rows" }
 
 fn run(options: Options) {
   job = workshop.read(io.read(options.job.path()))
-  io.write_stdout(report.write(job.orders.keys(), purchase.compare(job), options.all_rows))
+  io.write_stdout(report.write(job, purchase.compare(job), options.all_rows))
 }
 
 fn complain(exit_code: u8, message: Str) -> u8 {

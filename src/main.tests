@@ -3,7 +3,7 @@ import json
 import sim
 import system { FakeDisk, FakeEnv, FakeLog, FakeStdout }
 import ./old_estimate { OldEstimator }
-import ./samples { small_job, small_job_with }
+import ./samples { banded_job, fabric, order, small_job, small_job_with }
 import ./workshop { Workshop }
 
 with Env = FakeEnv.new(),
@@ -11,9 +11,9 @@ with Env = FakeEnv.new(),
   Log = FakeLog.new(),
   Stdout, Console = FakeStdout.new()
 
-fn run_on(job: Str) -> u8 {
+fn run_on(job: Str, options: List<Text> = []) -> u8 {
   Fs.files["job.json"] = copy job.bytes
-  Env.arguments = ["job.json"]
+  Env.arguments = options + ["job.json"]
   main()
 }
 
@@ -169,4 +169,30 @@ test "a crash in Python exits with 3" with OldEstimator = DyingEstimator {} {
   expect run_on(small_job) == 3
   expect Log.lines == ["skirts: the old estimator failed: it stopped without an answer"]
   expect Stdout.out == ""
+}
+
+// Its frill's rows are a millimeter longer than a washed bolt.
+fn job_with_short_bolts() -> Text {
+  banded_job(
+    [fabric("scarlet", `"bolt_cm": 40, "shrink_percent": 0.1`)],
+    [order("Ana", "scarlet", "scarlet", 2)],
+  )
+}
+
+test "the report doesn't count bolts or shrinkage, and says so" {
+  expect run_on(job_with_short_bolts(), ["--all-rows"]) == 0
+  expect Stdout.out == """
+    Color    Old estimate  Cutting length     Difference
+    scarlet       1.820 m         1.720 m  0.100 m spare
+
+    No order would have run short.
+
+    Cutting rows in scarlet (102.0 cm usable, any way)
+    Rows  Starting at     Each  Pieces in each row  Across x along
+     1-4      0.000 m  40.0 cm  1 x M frill         102.0 x 40.0 cm
+     5-6      1.600 m   6.0 cm  1 x M band          102.0 x 6.0 cm
+
+    Bolts, shelf and shrinkage aren't counted here: see --buy.
+
+    """
 }

@@ -6,14 +6,19 @@ import ./layout { Group, Rows }
 import ./purchase { Purchase }
 import ./shortfall
 import ./units { in_centimeters, in_meters }
+import ./workshop { Workshop }
 
 // Without `all_rows`, only the colors that are short have their rows shown.
-pub fn write(orders: [Text], purchases: [Purchase], all_rows: Bool) -> Text {
-  var sections: List<Text> = [comparison(purchases), short_orders(orders, purchases)]
+pub fn write(job: Workshop, purchases: [Purchase], all_rows: Bool) -> Text {
+  var sections: List<Text> = [comparison(purchases), short_orders(job.orders.keys(), purchases)]
   for each in purchases {
     if each.is_short() or (all_rows and not each.plan.rows.is_empty()) {
       sections.push(cutting_rows(each))
     }
+  }
+
+  if job.fabrics.any((_, fabric) => fabric.describes_supply()) {
+    sections.push("Bolts, shelf and shrinkage aren't counted here: see --buy.\n")
   }
 
   sections.join("\n")

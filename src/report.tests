@@ -5,13 +5,13 @@ import ./layout { Facing }
 import ./model { Pattern }
 import ./old_estimate { OldEstimator }
 import ./page { Lack, Listing, Mark, Page, Pieces }
-import ./samples { small_job, small_job_with }
+import ./samples { small_job, small_job_with, small_job_with_red }
 import ./units { Count }
 import ./workshop { Order, Refusal, Ruffle, SkirtSize, Tier, Workshop }
 
 fn report_on(source: [u8]) -> Text {
   job = workshop.read(source)
-  write(job.orders.keys(), purchase.compare(job), all_rows: true)
+  write(job, purchase.compare(job), all_rows: true)
 }
 
 test "a job with no orders needs no cloth" {
@@ -60,6 +60,21 @@ test "a strip beside a segment has a line of its own" {
     13-21      5.484 m  18.0 cm  1 x M frill         136.0 x 18.0 cm
 
     """)
+}
+
+test "any of the fields for --buy adds a last line, and changes nothing else" {
+  field = each(
+    `"bolt_cm": 0.1`,
+    `"step_cm": 0.1`,
+    `"step_cm": 500`,
+    `"shelf_cm": []`,
+    `"shelf_cm": [10000]`,
+    `"shrink_percent": 0`,
+    `"shrink_percent": 50`,
+  )
+  on_gold = small_job_with(`"one_way": false`, `"one_way": false, ` + field)
+  expect report_on(each(small_job_with_red(field), on_gold))
+    == report_on(small_job) + "\nBolts, shelf and shrinkage aren't counted here: see --buy.\n"
 }
 
 // The labels in the rows for a skirt of each size, whose tiers are all red ruffles of one depth.

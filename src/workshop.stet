@@ -162,3 +162,11 @@ pub fn Tier.title(self) -> Str {
 }
 
 pub fn Fabric.usable_width(self) -> Length { @width_cm.units - 2 * @selvage_cm.units }
+
+// Whether it has any of the fields that only --buy counts.
+pub fn Fabric.describes_supply(self) -> Bool {
+  @bolt_cm is not none
+    or @step_cm is not none
+    or @shelf_cm is not none
+    or @shrink_percent is not none
+}
