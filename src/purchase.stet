@@ -68,7 +68,7 @@ pub fn compare(job: Workshop) -> List<Purchase> {
   purchases
 }
 
-fn plan_color(job: Workshop, color: Str, fabric: Fabric) -> Plan {
+pub fn plan_color(job: Workshop, color: Str, fabric: Fabric) -> Plan {
   claim if succeeds { is_for(result, job, color, fabric) }
 
   // Each piece on the cutting list is placed once, between the selvages.
