@@ -4,19 +4,27 @@ import system
 import ./old_estimate { NoEstimate }
 import ./purchase
 import ./report
+import ./shopping
 import ./workshop { Refusal }
 
 // Works out how much cloth to buy for a batch of tiered skirts.
 data Options {
   job: cli.File,   // a JSON file with the design, sizes, fabrics and orders
   all_rows: Bool,  // show the cutting rows of every color, and not just those that are short
+  buy: Bool,       // in place of the report, say what to buy and what to cut from each length
 }
 
-Options is cli.Cli { job as "JOB", all_rows as "--all-rows" }
+Options is cli.Cli { job as "JOB", all_rows as "--all-rows", buy as "--buy" }
 
 fn run(options: Options) {
   job = workshop.read(io.read(options.job.path()))
-  io.write_stdout(report.write(job, purchase.compare(job), options.all_rows))
+  page = if options.buy {
+    report.shopping_list(shopping.list(job))
+  } else {
+    report.write(job, purchase.compare(job), options.all_rows)
+  }
+
+  io.write_stdout(page)
 }
 
 fn complain(exit_code: u8, message: Str) -> u8 {

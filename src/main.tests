@@ -196,3 +196,212 @@ test "the report doesn't count bolts or shrinkage, and says so" {
 
     """
 }
+
+test "--buy shows alike bolts once, and then the cut length" {
+  job = banded_job(
+    [fabric("red", `"bolt_cm": 300, "step_cm": 25`)],
+    [order("Ana", "red", "red", 12)],
+  )
+  expect run_on(job, each(["--buy"], ["--buy", "--all-rows"])) == 0
+  expect Stdout.out == """
+    Color  From shelf  Whole bolts  Cut length    To buy
+    red       0.000 m  3 x 3.000 m     1.500 m  10.500 m
+
+    Cutting rows in red (102.0 cm usable, any way)
+    Bolts 1-3, each: 3.000 m, 3.000 m washed, 0.020 m left
+    Rows  Starting at     Each  Pieces in each row  Across x along
+     1-7      0.000 m  40.0 cm  1 x M frill         102.0 x 40.0 cm
+    8-10      2.800 m   6.0 cm  1 x M band          102.0 x 6.0 cm
+
+    Cutting rows in red (102.0 cm usable, any way)
+    Cut length: 1.500 m, 1.500 m washed, 0.120 m left
+    Rows  Starting at     Each  Pieces in each row  Across x along
+     1-3      0.000 m  40.0 cm  1 x M frill         102.0 x 40.0 cm
+     4-6      1.200 m   6.0 cm  1 x M band          102.0 x 6.0 cm
+
+    """
+}
+
+test "--buy uses the shelf first, and has a line for a color that nobody ordered" {
+  job = banded_job(
+    [
+      fabric(
+        "red",
+        `"bolt_cm": 500, "step_cm": 10, "shelf_cm": [6, 90.5, 30], "shrink_percent": 5`,
+      ),
+      fabric("gold", `"bolt_cm": 500, "shelf_cm": [80, 200]`),
+      fabric("blue", `"shelf_cm": [100]`),
+    ],
+    [order("Ana", "red", "red", 8), order("Bo", "red", "gold", 1)],
+  )
+  expect run_on(job, ["--buy"]) == 0
+  expect Stdout.out == """
+    Color  From shelf  Whole bolts  Cut length   To buy
+    red       1.205 m  1 x 5.000 m     1.300 m  6.300 m
+    gold      0.800 m         none     0.000 m  0.000 m
+    blue      0.000 m         none     0.000 m  0.000 m
+
+    Cutting rows in red (102.0 cm usable, any way)
+    Shelf 2: 0.905 m, 0.859 m washed, 0.059 m left
+    Rows  Starting at     Each  Pieces in each row  Across x along
+     1-2      0.000 m  40.0 cm  1 x M frill         102.0 x 40.0 cm
+
+    Cutting rows in red (102.0 cm usable, any way)
+    Shelf 3: 0.300 m, 0.285 m washed, 0.045 m left
+    Rows  Starting at    Each  Pieces in each row  Across x along
+     1-4      0.000 m  6.0 cm  1 x M band          102.0 x 6.0 cm
+
+    Cutting rows in red (102.0 cm usable, any way)
+    Bolt 1: 5.000 m, 4.750 m washed, 0.050 m left
+     Rows  Starting at     Each  Pieces in each row  Across x along
+     1-11      0.000 m  40.0 cm  1 x M frill         102.0 x 40.0 cm
+    12-16      4.400 m   6.0 cm  1 x M band          102.0 x 6.0 cm
+
+    Cutting rows in red (102.0 cm usable, any way)
+    Cut length: 1.300 m, 1.235 m washed, 0.035 m left
+    Rows  Starting at     Each  Pieces in each row  Across x along
+     1-3      0.000 m  40.0 cm  1 x M frill         102.0 x 40.0 cm
+
+    Cutting rows in gold (102.0 cm usable, any way)
+    Shelf 1: 0.800 m, 0.800 m washed, 0.000 m left
+    Rows  Starting at     Each  Pieces in each row  Across x along
+     1-2      0.000 m  40.0 cm  1 x M frill         102.0 x 40.0 cm
+
+    """
+}
+
+test "--buy only cuts the last bolt if that's shorter" {
+  job = banded_job(
+    [
+      fabric("red", `"bolt_cm": 130, "step_cm": 50`),
+      fabric("gold", `"bolt_cm": 130, "step_cm": 10`),
+      fabric("blue", `"shrink_percent": 2.5`),
+    ],
+    [order("Ana", "blue", "red", 3), order("Bo", "blue", "gold", 3)],
+  )
+  expect run_on(job, ["--buy"]) == 0
+  expect Stdout.out == """
+    Color  From shelf  Whole bolts  Cut length   To buy
+    red       0.000 m  2 x 1.300 m     0.000 m  2.600 m
+    gold      0.000 m  1 x 1.300 m     1.200 m  2.500 m
+    blue      0.000 m         none     0.370 m  0.370 m
+
+    Cutting rows in red (102.0 cm usable, any way)
+    Bolts 1-2, each: 1.300 m, 1.300 m washed, 0.100 m left
+    Rows  Starting at     Each  Pieces in each row  Across x along
+     1-3      0.000 m  40.0 cm  1 x M frill         102.0 x 40.0 cm
+
+    Cutting rows in gold (102.0 cm usable, any way)
+    Bolt 1: 1.300 m, 1.300 m washed, 0.100 m left
+    Rows  Starting at     Each  Pieces in each row  Across x along
+     1-3      0.000 m  40.0 cm  1 x M frill         102.0 x 40.0 cm
+
+    Cutting rows in gold (102.0 cm usable, any way)
+    Cut length: 1.200 m, 1.200 m washed, 0.000 m left
+    Rows  Starting at     Each  Pieces in each row  Across x along
+     1-3      0.000 m  40.0 cm  1 x M frill         102.0 x 40.0 cm
+
+    Cutting rows in blue (102.0 cm usable, any way)
+    Cut length: 0.370 m, 0.360 m washed, 0.000 m left
+    Rows  Starting at    Each  Pieces in each row  Across x along
+     1-6      0.000 m  6.0 cm  1 x M band          102.0 x 6.0 cm
+
+    """
+}
+
+test "--buy needs none of the fields, and the shelf may take rows that no bolt could" {
+  job = """
+    \{
+      "design": \{"seam_cm": 1, "hem_cm": 2, "tiers": [
+        \{"name": "band", "shape": "ruffle", "fullness": 1},
+        \{"name": "flare", "shape": "circle", "degrees": 360, "segments": 4}
+      ]},
+      "sizes": \{"M": \{"waist_cm": 64, "depths_cm": [4, 42]}},
+      "fabrics": \{
+        "red": \{"width_cm": 150, "selvage_cm": 1, "one_way": true},
+        "gold": \{
+          "width_cm": 150, "selvage_cm": 1, "one_way": false, "bolt_cm": 30, "shelf_cm": [300]
+        }
+      },
+      "orders": \{
+        "Ana": \{"colors": ["red", "red"], "skirts": \{"M": 1}},
+        "Bo": \{"colors": ["gold", "gold"], "skirts": \{"M": 1}}
+      }
+    }
+    """
+  expect run_on(job, ["--buy", "--all-rows"]) == 0
+  expect Stdout.out == """
+    Color  From shelf  Whole bolts  Cut length   To buy
+    red       0.000 m         none     1.936 m  1.936 m
+    gold      3.000 m         none     0.000 m  0.000 m
+
+    Cutting rows in red (148.0 cm usable, one way)
+    Cut length: 1.936 m, 1.936 m washed, 0.000 m left
+    Rows  Starting at     Each  Pieces in each row  Across x along
+       1      0.000 m  48.4 cm  1 x M flare         78.1 x 48.4 cm
+                                1 x M band          66.0 x 6.0 cm
+     2-4      0.484 m  48.4 cm  1 x M flare         78.1 x 48.4 cm
+
+    Cutting rows in gold (148.0 cm usable, any way)
+    Shelf 1: 3.000 m, 3.000 m washed, 1.972 m left
+    Rows  Starting at     Each  Pieces in each row  Across x along
+     1-2      0.000 m  48.4 cm  2 x M flare         78.1 x 48.4 cm  head to tail, every 62.9 cm
+       3      0.968 m   6.0 cm  1 x M band          66.0 x 6.0 cm
+
+    """
+}
+
+test "--buy numbers the bolts for a million skirts" {
+  job = banded_job(
+    [fabric("red", `"bolt_cm": 2500, "step_cm": 50, "shrink_percent": 3`)],
+    [order("Ana", "red", "red", 1_000_000)],
+  )
+  expect run_on(job, ["--buy"]) == 0
+  expect Stdout.out == """
+    Color  From shelf       Whole bolts  Cut length        To buy
+    red       0.000 m  35478 x 25.000 m    14.000 m  886964.000 m
+
+    Cutting rows in red (102.0 cm usable, any way)
+    Bolts 1-33333, each: 25.000 m, 24.250 m washed, 0.010 m left
+     Rows  Starting at     Each  Pieces in each row  Across x along
+     1-60      0.000 m  40.0 cm  1 x M frill         102.0 x 40.0 cm
+    61-64     24.000 m   6.0 cm  1 x M band          102.0 x 6.0 cm
+
+    Cutting rows in red (102.0 cm usable, any way)
+    Bolt 33334: 25.000 m, 24.250 m washed, 0.050 m left
+      Rows  Starting at     Each  Pieces in each row  Across x along
+      1-20      0.000 m  40.0 cm  1 x M frill         102.0 x 40.0 cm
+    21-290      8.000 m   6.0 cm  1 x M band          102.0 x 6.0 cm
+
+    Cutting rows in red (102.0 cm usable, any way)
+    Bolts 33335-35478, each: 25.000 m, 24.250 m washed, 0.010 m left
+     Rows  Starting at    Each  Pieces in each row  Across x along
+    1-404      0.000 m  6.0 cm  1 x M band          102.0 x 6.0 cm
+
+    Cutting rows in red (102.0 cm usable, any way)
+    Cut length: 14.000 m, 13.580 m washed, 0.260 m left
+     Rows  Starting at    Each  Pieces in each row  Across x along
+    1-222      0.000 m  6.0 cm  1 x M band          102.0 x 6.0 cm
+
+    """
+}
+
+test "--buy exits with 1 for a row that's longer than a washed bolt" {
+  expect run_on(job_with_short_bolts(), ["--buy"]) == 1
+  expect Log.lines
+    == ["skirts: a row of scarlet is 40.0 cm long, and doesn't fit on a bolt (39.9 cm once washed)"]
+  expect Stdout.out == ""
+}
+
+test "too much shrinkage exits with 1, with or without --buy" {
+  job = banded_job([fabric("red", `"shrink_percent": 50.1`)], [order("Ana", "red", "red", 2)])
+  expect run_on(job, each(["--buy"], ["--all-rows"])) == 1
+  expect Log.lines == ["skirts: fabrics.red.shrink_percent: must be 0 to 50"]
+  expect Stdout.out == ""
+}
+
+test "a name can't send control codes to the terminal through --buy" {
+  expect run_on(small_job_with("red", `re\u001bd`).replace(`"M"`, `"M\u001b"`), ["--buy"]) == 0
+  expect Stdout.out.contains("Cutting rows in re\u{fffd}d")
+  expect not Stdout.out.has(0x1b)
+}

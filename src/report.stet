@@ -1,9 +1,12 @@
-// Writes the report. Names come from the job's file, so they're made safe for a terminal.
+// Writes the report, or the shopping list. Names come from the job's file, so they're made safe for
+// a terminal.
 import printf
 import unicode
 import ./cutting_list { Cut }
 import ./layout { Group, Rows }
-import ./purchase { Purchase }
+import ./lengths { Lengths }
+import ./purchase { Plan, Purchase }
+import ./shopping { Item }
 import ./shortfall
 import ./units { in_centimeters, in_meters }
 import ./workshop { Workshop }
@@ -42,15 +45,12 @@ fn comparison(purchases: [Purchase]) -> Text {
 fn cutting_rows(purchase: Purchase) -> Text {
   plan = purchase.plan
   parts = shortfall.split(plan.rows, purchase.old_length)
-  var listing = RowListing {
-    lines: [["Rows", "Starting at", "Each", "Pieces in each row", "Across x along"]],
-  }
-
+  var listing = RowListing.new()
   for rows in parts.covered { listing.add(rows, plan.cuts) }
   covered_lines = listing.lines.size
   for rows in parts.beyond { listing.add(rows, plan.cuts) }
 
-  table = unicode.format_table(listing.lines, [:right, :right, :right])
+  table = listing.table()
   var lines = table.lines().map(line => copy line)
   if purchase.is_short() {
     lines.insert(
@@ -59,12 +59,21 @@ fn cutting_rows(purchase: Purchase) -> Text {
     )
   }
 
-  color = printf.replace_control_chars(plan.color)
-  "Cutting rows in {color} ({plan.cloth.description()})\n{lines.join("\n")}\n"
+  "{heading(plan)}\n{lines.join("\n")}\n"
+}
+
+fn heading(plan: Plan) -> Text {
+  "Cutting rows in {printf.replace_control_chars(plan.color)} ({plan.cloth.description()})"
 }
 
 // The cells of a table of rows, with how many rows it has so far and the cloth that they take.
 type RowListing { lines: List<List<Text>>, row_count: Int = 0, length: Int = 0 }
+
+fn RowListing.new() -> RowListing {
+  RowListing { lines: [["Rows", "Starting at", "Each", "Pieces in each row", "Across x along"]] }
+}
+
+fn RowListing.table(self) -> Text { unicode.format_table(@lines, [:right, :right, :right]) }
 
 fn RowListing.add(edit self, rows: Rows, cuts: [Cut]) {
   // A cutter works from these lines, so each group in the rows gets one, and no line is lost.
@@ -128,4 +137,56 @@ fn short_orders(orders: [Text], purchases: [Purchase]) -> Text {
   for _, lines in take by_order { table.append(lines) }
   "{short_count} of {orders.size.with_noun("order")} would have run short\n"
     + unicode.format_table(table, [:left, :left, :left, :right, :right])
+}
+
+// What --buy prints in place of the report.
+pub fn shopping_list(items: [Item]) -> Text {
+  var sections: List<Text> = [amounts_to_buy(items)]
+  for item in items {
+    var bolts_before = 0
+    for each in item.used {
+      sections.push(rows_on(each, item, bolts_before))
+      if each.source is :bolt { bolts_before += each.count }
+    }
+  }
+
+  sections.join("\n")
+}
+
+fn amounts_to_buy(items: [Item]) -> Text {
+  var lines: List<List<Text>> = [["Color", "From shelf", "Whole bolts", "Cut length", "To buy"]]
+  for item in items {
+    totals = item.totals()
+    bolts: Text = match item.supply.bolt {
+      some(bolt) if totals.bolt_count > 0 => "{totals.bolt_count} x {in_meters(bolt)}"
+      else => "none"
+    }
+
+    lines.push([
+      item.plan.color,
+      in_meters(totals.shelf),
+      bolts,
+      in_meters(totals.cut),
+      in_meters(totals.to_buy),
+    ])
+  }
+
+  unicode.format_table(lines, [:left, :right, :right, :right, :right])
+}
+
+fn rows_on(cloth: Lengths, item: Item, bolts_before: Int) -> Text {
+  name: Text = match cloth.source {
+    :shelf(index) => "Shelf {index + 1}"
+    :bolt if cloth.count == 1 => "Bolt {bolts_before + 1}"
+    :bolt => "Bolts {bolts_before + 1}-{bolts_before + cloth.count}, each"
+    :cut => "Cut length"
+  }
+
+  washed = item.supply.washed(cloth.unwashed)
+  var listing = RowListing.new()
+  for rows in cloth.rows { listing.add(rows, item.plan.cuts) }
+  "{heading(item.plan)}\n"
+    + "{name}: {in_meters(cloth.unwashed)}, {in_meters(washed)} washed, "
+    + "{in_meters(washed - cloth.taken())} left\n"
+    + listing.table()
 }
