@@ -1,7 +1,9 @@
 // Makes up whole jobs for the generated tests. They're small, but they have narrow fabric and few
 // segments too, so some have to be refused.
 import ./units { Centimeters, Count, LengthCm }
-import ./workshop { Circle, Design, Fabric, Name, Order, Ratio, Ruffle, SkirtSize, Tier, Workshop }
+import ./workshop {
+  Circle, Design, Fabric, Name, Order, Ratio, Ruffle, ShrinkPercent, SkirtSize, Tier, Workshop,
+}
 
 type Few = Int where 0 <= it <= 3
 type Several = Int where 0 <= it <= 10
@@ -97,4 +99,31 @@ pub fn JobChoice.job(self) -> Workshop {
     fabrics: Map.of_pairs([("red", @red.fabric()), ("gold", @gold.fabric())]),
     orders,
   }
+}
+
+type Remnant = Int where 1 <= it <= 2500
+type BoltLength = Int where 600 <= it <= 6000
+type Step = Int where 1 <= it <= 1000
+
+pub data SupplyChoice {
+  bolt: BoltLength?,
+  step: Step?,
+  shelf: [Remnant?; 3],
+  shrink_percent: ShrinkPercent?,
+}
+
+// The job, with the fields for --buy on each of its fabrics.
+pub fn JobChoice.job_with(self, supplies: [SupplyChoice; 2]) -> Workshop {
+  var job = @job()
+  for index, color in job.fabrics.keys() {
+    edit fabric = job.fabrics.get(color) else panic("the job has that color")
+    supply = supplies[index]
+    if supply.bolt is some(bolt) { fabric.bolt_cm = cm(bolt) }
+    if supply.step is some(step) { fabric.step_cm = cm(step) }
+    shelf: List<LengthCm> = supply.shelf.filter_map(length => length).map(length => cm(length))
+    fabric.shelf_cm = shelf
+    fabric.shrink_percent = supply.shrink_percent
+  }
+
+  job
 }

@@ -33,9 +33,28 @@ pub data Page {
   listings: Map<Text, Listing>,
 }
 
+// A line of the table that --buy prints. `bolts` has an entry for each whole bolt.
+pub data Amounts { color: Text, shelf: Int, bolts: List<Int>, cut: Int, to_buy: Int }
+
+// A length of cloth, or several alike. Its name is as printed, such as "Bolts 1-3, each".
+pub data Cloth { color: Text, name: Text, unwashed: Int, washed: Int, left: Int, listing: Listing }
+
+pub data ShoppingList { colors: List<Amounts>, cloths: List<Cloth> }
+
+pub fn read_shopping_list(text: Str) -> ShoppingList {
+  sections = sections_of(text)
+  ShoppingList {
+    colors: sections[0][1..].map(line => amounts(cells(line))),
+    cloths: sections[1..].map(lines => cloth(lines)),
+  }
+}
+
+fn sections_of(text: Str) -> List<List<Text>> {
+  text.trim_end().split_text("\n\n").map(section => section.lines().map(line => copy line))
+}
+
 pub fn read(report: Str) -> Page {
-  sections =
-    report.trim_end().split_text("\n\n").map(section => section.lines().map(line => copy line))
+  sections = sections_of(report)
   Page {
     colors: sections[0][1..].map(line => comparison(cells(line))),
     verdict: sections[1][0],
@@ -80,6 +99,34 @@ fn comparison(row: [Text]) -> Comparison {
     length: millimeters(row[2]),
     spare: if is_short { -difference } else { difference },
     is_short,
+  }
+}
+
+fn amounts(row: [Text]) -> Amounts {
+  var bolts = List<Int>()
+  if row[2] != "none" {
+    (count, length) = halves(row[2], " x ")
+    bolts.grow_by(number(count), millimeters(length))
+    expect not bolts.is_empty()
+  }
+
+  Amounts {
+    color: row[0],
+    shelf: millimeters(row[1]),
+    bolts,
+    cut: millimeters(row[3]),
+    to_buy: millimeters(row[4]),
+  }
+}
+
+fn cloth(lines: [Text]) -> Cloth {
+  Cloth {
+    color: between(lines[0], " in ", " ("),
+    name: halves(lines[1], ": ").0,
+    unwashed: millimeters(between(lines[1], ": ", ", ")),
+    washed: millimeters(between(lines[1], " m, ", " washed")),
+    left: millimeters(between(lines[1], " washed, ", " left")),
+    listing: listing([lines[0]] + lines[2..]),
   }
 }
 
