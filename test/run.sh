@@ -59,3 +59,44 @@ assert segments == dict.fromkeys(range(3000), 4)
 table = [line.split() for line in colors.splitlines()[1:]]
 assert lengths == {cells[0]: int(cells[3].replace(".", "")) for cells in table}
 END
+
+# With --buy, on 25 m bolts that shrink by 3%.
+on_bolts() { sed 's/"one_way"/"bolt_cm": 2500, "shrink_percent": 3, "one_way"/g' "$1"; }
+on_bolts "$example" > bolts.json
+"$PROGRAM" --buy bolts.json > list
+grep -q '^crimson  *0.000 m  4 x 25.000 m  *22.827 m  122.827 m$' list
+
+# The report gains a last line, and Python isn't troubled by the new fields.
+{ "$PROGRAM" "$example"; printf "\nBolts, shelf and shrinkage aren't counted here: see --buy.\n"; } > expected
+"$PROGRAM" bolts.json | diff expected -
+
+# A billion rows of 40 cm, on a bolt each, are answered at once.
+cat > billion.json <<'END'
+{
+  "design": {"seam_cm": 1, "hem_cm": 2, "tiers": [{"name": "frill", "shape": "ruffle", "fullness": 1}]},
+  "sizes": {"M": {"waist_cm": 100, "depths_cm": [37]}},
+  "fabrics": {"red": {"width_cm": 104, "selvage_cm": 1, "one_way": false, "bolt_cm": 50}},
+  "orders": {"Ana": {"colors": ["red"], "skirts": {"M": 1000000000}}}
+}
+END
+timeout 10 "$PROGRAM" --buy billion.json > list
+grep -q '^red .* 999999999 x 0.500 m  *0.400 m  499999999.900 m$' list
+grep -q '^Bolts 1-999999999, each: ' list
+
+# The 3,000 customers' segments are all on the bolts, once each.
+on_bolts bespoke.json > bolts.json
+"$PROGRAM" --buy bolts.json > list
+python3 - list <<'END'
+import collections, re, sys
+
+segments = collections.Counter()
+with open(sys.argv[1]) as file:
+    for line in file:
+        if length := re.match(r"(?:Bolts (\d+)-(\d+), each|Bolt \d+|Cut length):", line):
+            alike = int(length[2]) - int(length[1]) + 1 if length[1] else 1
+        if start := re.match(r" *(\d+)(?:-(\d+))? +[\d.]+ m ", line):
+            rows = int(start[2] or start[1]) - int(start[1]) + 1
+        if pieces := re.search(r"(\d+) x size (\d+) flare", line):
+            segments[int(pieces[2])] += alike * rows * int(pieces[1])
+assert segments == dict.fromkeys(range(3000), 4)
+END
