@@ -40,7 +40,7 @@ pub fn Purchase.losses(self) -> List<Loss> {
 }
 
 // The plan is for this fabric, and for all that the job's orders need of it.
-spec fn is_for(plan: Plan, job: Workshop, color: Str, fabric: Fabric) -> Bool {
+pub spec fn is_for(plan: Plan, job: Workshop, color: Str, fabric: Fabric) -> Bool {
   plan.color == color
     and plan.cloth.usable_width == fabric.width_cm.units - 2 * fabric.selvage_cm.units
     and plan.cloth.is_one_way == fabric.one_way

@@ -10,13 +10,37 @@ pub type Item {
   pub readonly supply: Supply,
   pub readonly used: List<Lengths>,
 }
+  // Every row lies whole on exactly one length, which holds it once washed.
+  claim lengths.accounts_for(@plan.rows, @used, [])
+  claim every each in @used { lengths.holds_its_rows(each, @supply) }
+  // The lengths can be had, and none is longer than it needs to be.
+  claim every each in @used { lengths.is_supplied(each, @supply) }
+  claim lengths.is_in_order(@used) and lengths.spares_last_bolt(@used, @supply)
 
 // All but `bolt_count` are unwashed lengths.
 pub data Totals { shelf: Int = 0, bolt_count: Int = 0, cut: Int = 0, to_buy: Int = 0 }
 
+spec fn cloth_from(used: [Lengths], from_shelf: Bool) -> Int {
+  used.sum(each => if (each.source is :shelf(_)) == from_shelf {
+    each.count * each.unwashed
+  } else {
+    0
+  })
+}
+
 pub fn Item.totals(self) -> Totals {
+  claim result.shelf == cloth_from(@used, from_shelf: true)
+  claim result.bolt_count == @used.sum(each => if each.source is :bolt { each.count } else { 0 })
+  claim result.cut == @used.sum(each => if each.source is :cut { each.unwashed } else { 0 })
+
+  // Whoever buys this much has every length that isn't on the shelf, with nothing over.
+  claim result.to_buy == cloth_from(@used, from_shelf: false)
+
   var totals = Totals {}
-  for each in @used {
+  for index, each in @used {
+    invariant totals.bolt_count * (@supply.bolt else 0) + totals.cut
+      == cloth_from(@used[..index], from_shelf: false)
+
     match each.source {
       :shelf(_) => totals.shelf += each.unwashed
       :bolt => totals.bolt_count += each.count
@@ -29,13 +53,28 @@ pub fn Item.totals(self) -> Totals {
   totals
 }
 
+// The item is for this fabric, and its lengths have each piece that the orders need exactly once.
+spec fn is_for(item: Item, job: Workshop, color: Str, fabric: Fabric) -> Bool {
+  purchase.is_for(item.plan, job, color, fabric)
+    and supply.is_supply_of(item.supply, fabric)
+    and every index, cut in item.plan.cuts { lengths.pieces_on(item.used, index) == cut.count }
+}
+
 pub fn list(job: Workshop) -> List<Item> {
+  claim if succeeds {
+    result.size == job.fabrics.size and every index, entry in job.fabrics.entry_list() {
+      is_for(result[index], job, entry.key, entry.value)
+    }
+  }
+
   var items = List<Item>()
   for color, fabric in job.fabrics { items.push(item_for(job, color, fabric)) }
   items
 }
 
 fn item_for(job: Workshop, color: Str, fabric: Fabric) -> Item {
+  claim if succeeds { is_for(result, job, color, fabric) }
+
   plan = purchase.plan_color(job, color, fabric)
   available = supply.of(fabric)
   used = lengths.fill(plan.rows, available) catch too_long {
