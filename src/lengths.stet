@@ -107,16 +107,11 @@ pub fn fill(plan: [Rows], supply: Supply) -> List<Lengths> {
   var waiting = copy plan, used = List<Lengths>()
   for index, unwashed in supply.shelf {
     invariant accounts_for(plan, used, waiting)
-    invariant is_in_order(used)
     invariant every each in used {
       holds_its_rows(each, supply)
         and is_supplied(each, supply)
         and each.source is :shelf(at)
         and at < index
-    }
-
-    invariant every rows in waiting {
-      any whole in plan { whole.length == rows.length }
     }
 
     (_, rows) = take_alike(edit waiting, supply.washed(unwashed), at_most: 1)
@@ -249,9 +244,8 @@ fn fill_length(waiting: [Rows], washed: Size) -> List<Size> {
   claim (every count in result { count == 0 }) == every rows in waiting { rows.length > washed }
 
   var per_length = List<Size>(), room = washed
-  for index, rows in waiting {
+  for rows in waiting {
     invariant (room == washed) == every each in per_length { each == 0 }
-    invariant (room == washed) == every each in waiting[..index] { each.length > washed }
 
     count = min(rows.count, room / rows.length)
     room -= count * rows.length

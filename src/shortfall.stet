@@ -159,6 +159,7 @@ pub fn losses(cuts: [Cut], plan: [Rows], bought: Size) -> List<Loss> {
 
   var found = List<Loss>()
   for index, pieces in pieces_cut(cuts.size, plan, bought) {
+    // The cuts so far have all their missing pieces listed, and the rest have none yet.
     invariant every at in 0..cuts.size {
       missing_from(found, at)
         == if at < index {
