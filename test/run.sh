@@ -60,15 +60,26 @@ table = [line.split() for line in colors.splitlines()[1:]]
 assert lengths == {cells[0]: int(cells[3].replace(".", "")) for cells in table}
 END
 
-# With --buy, on 25 m bolts that shrink by 3%.
-on_bolts() { sed 's/"one_way"/"bolt_cm": 2500, "shrink_percent": 3, "one_way"/g' "$1"; }
-on_bolts "$example" > bolts.json
-"$PROGRAM" --buy bolts.json > list
-grep -q '^crimson  *0.000 m  4 x 25.000 m  *22.827 m  122.827 m$' list
+# The README's example of --buy.
+bolts="$(dirname "$0")/../examples/bolts.json"
+"$PROGRAM" --buy "$bolts" > list
+cat > expected <<'END'
+Color      From shelf   Whole bolts  Cut length     To buy
+crimson       0.000 m  4 x 25.000 m    22.827 m  122.827 m
+turquoise     0.000 m  5 x 25.000 m     6.500 m  131.500 m
+gold          5.105 m  5 x 25.000 m    23.500 m  148.500 m
+
+Cutting rows in crimson (136.0 cm usable, one way)
+Bolt 1: 25.000 m, 24.250 m washed, 0.010 m left
+ Rows  Starting at     Each  Pieces in each row  Across x along
+ 1-42      0.000 m  57.0 cm  1 x L flare         95.3 x 57.0 cm
+43-47     23.940 m   6.0 cm  1 x L waistband     98.6 x 6.0 cm
+END
+head -n 10 list | diff expected -
 
 # The report gains a last line, and Python isn't troubled by the new fields.
 { "$PROGRAM" "$example"; printf "\nBolts, shelf and shrinkage aren't counted here: see --buy.\n"; } > expected
-"$PROGRAM" bolts.json | diff expected -
+"$PROGRAM" "$bolts" | diff expected -
 
 # A billion rows of 40 cm, on a bolt each, are answered at once.
 cat > billion.json <<'END'
@@ -84,7 +95,7 @@ grep -q '^red .* 999999999 x 0.500 m  *0.400 m  499999999.900 m$' list
 grep -q '^Bolts 1-999999999, each: ' list
 
 # The 3,000 customers' segments are all on the bolts, once each.
-on_bolts bespoke.json > bolts.json
+sed 's/"one_way"/"bolt_cm": 2500, "shrink_percent": 3, "one_way"/g' bespoke.json > bolts.json
 "$PROGRAM" --buy bolts.json > list
 python3 - list <<'END'
 import collections, re, sys
