@@ -40,6 +40,7 @@ None.
 - Names are matched exactly, including their case and spaces, so "Ana" and "Ana " are two orders.
 - An unknown field, a name with nothing visible in it, or a size, color or order that's listed twice,
   refuses the job. So does `null` for an optional field: leave the field out instead.
+- A length or a percentage may be written in quotes, as in `"step_cm": "5"`.
 - Pieces are labeled by size and tier. If two labels would read alike, apart from case and spacing,
   as when tiers share a name, then every tier gets its number from the waist: "M frill (tier 2)".
 - So that the arithmetic stays exact, a job is refused if one edge or piece is over 1,000 km, a number
