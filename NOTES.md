@@ -1,7 +1,9 @@
 # Notes
 
 ## Open questions
-None.
+- Should a `one_piece` strip ever be cut along one-way fabric? Its ticket says that a strip that's too
+  long to go across is cut along, and doesn't mention one-way fabric. That would turn it, which
+  SPEC.md and rule 3 forbid, so for now the job is refused.
 
 ## Rules that must always hold
 1. Every piece that the skirts need is in the cutting rows exactly once.
@@ -15,6 +17,7 @@ None.
 7. With `--buy`, every row lies whole on exactly one length, and no length is given more than it
    holds once washed.
 8. Every bought length has a row on it, and a cut length one step shorter wouldn't hold its rows.
+9. A `one_piece` tier is exactly one strip in every skirt.
 
 ## Other rules
 - Without `--buy`, each color is one unbroken length of one fabric, which doesn't shrink and isn't
@@ -28,11 +31,21 @@ None.
 - Each tier is sewn to the finished lower edge of the one above, which for a ruffle is its full
   length. Those edges are rounded up to a millimeter.
 - Every tier is a closed ring, so a ruffle has as many joining seams as strips, even with one strip.
-- Each skirt has strips of its own: full widths, and then a remainder. A remainder that would show
-  under 10 cm (or under half a strip, on narrow fabric) borrows from the strip before it.
+- Each skirt has strips of its own. Without `one_piece`, they're full widths, and then a remainder. A
+  remainder that would show under 10 cm (or under half a strip, on narrow fabric) borrows from the
+  strip before it.
+- A `one_piece` strip is the tier's full length, plus a seam allowance at each end. If that fits the
+  usable width, even exactly, it's cut across, though turning it might save cloth. Otherwise it lies
+  sideways, and takes its place in the rows like any piece. The old estimate ignores `one_piece`.
+- A `one_piece` strip that's too long to go across refuses the job if the fabric is one-way, or if its
+  depth and allowances don't fit across either. The message names its size, tier and color, and says
+  what could be changed.
+- `one_piece` is only `true` or `false`, with no quotes. On a circle tier, even `false` refuses the job.
+- A `Cut size` is measured upright, so a strip's has the way round the skirt first, however it lies.
 - Rows go from the longest pieces to the shortest, and shorter pieces fill the width that's left.
   The layout makes one pass, and doesn't stack small pieces beside long ones.
-- Segments may turn on fabric that isn't one-way, even across the grain. Strips are never turned.
+- Segments may turn on fabric that isn't one-way, even across the grain. Strips are never turned,
+  apart from a `one_piece` strip that's too long to go across.
 - The segments of one size and tier in one color are all laid one way: upright, head to tail or
   sideways, whichever would take the least cloth in rows of their own. A tie leaves them upright.
 - A segment that doesn't fit the fabric refuses the whole job. It's never split into more segments.
@@ -57,7 +70,7 @@ None.
   once washed. If that's a whole bolt or more, the whole bolt is bought. Without `bolt_cm`, all the
   rows left after the shelf go on one cut length.
 - A row left after the shelf that's longer than a washed bolt refuses the job. The message names the
-  color and the first such row's length.
+  color and the first such row's length, even if it's a `one_piece` strip that makes the row so long.
 - Rows are numbered from 1 on each length, and measured from its start. Shelf lengths are numbered by
   their place in the list, and never grouped. Consecutive whole bolts with the same rows are shown
   once, so a billion alike rows are answered at once.
