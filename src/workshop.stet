@@ -14,7 +14,8 @@ fn is_visible(char: Char) -> Bool {
 pub type Ratio = Decimal(2)
 pub type Fullness = Ratio where 1 <= it <= 10_000_000
 
-pub data Ruffle { name: Name, fullness: Fullness }
+// With `one_piece`, each skirt gets a single strip, however long.
+pub data Ruffle { name: Name, fullness: Fullness, one_piece: Bool = false }
 
 // A ring, or part of one. 360 degrees is a full circle skirt, and 720 a double one.
 pub data Circle { name: Name, degrees: Count, segments: Count }

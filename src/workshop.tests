@@ -71,3 +71,22 @@ test "a bad bolt, step, shelf or shrinkage is refused by name" {
     }
   }
 }
+
+test "a ruffle may be in one piece, and by default it isn't" {
+  (field, one_piece) =
+    each(("", false), (`, "one_piece": false`, false), (`, "one_piece": true`, true))
+  tiers = read(small_job_with(`"fullness": 2`, `"fullness": 2` + field)).design.tiers
+  expect tiers[1] == :ruffle(Ruffle { name: "frill", fullness: 2, one_piece })
+}
+
+test "a one_piece that isn't true or false is refused by name" {
+  value = each(`"yes"`, `"true"`, `"false"`, `""`, "1", "0", "null", "[true]", "\{}")
+  message = refusal(`"fullness": 2`, `"fullness": 2, "one_piece": ` + value)
+  expect message.starts_with("design.tiers[1].one_piece: ")
+}
+
+test "one_piece on a circle is refused by name, before or after its shape" {
+  field = `"one_piece": ` + each("true", "false", "null")
+  next = each(`"name": "flare"`, `"segments": 4`)
+  expect refusal(next, "{field}, {next}").starts_with("design.tiers[0].one_piece: ")
+}
