@@ -5,7 +5,8 @@ import ./ruffle
 import ./units { Allowance, Count, Length }
 import ./workshop { Design, Fabric, Name, Order, Refusal, SkirtSize, Workshop }
 
-pub type Shape = strip | segment(pitch: Length)
+// A whole strip is all of a `one_piece` tier, so it may be longer than the fabric is wide.
+pub type Shape = strip | whole_strip | segment(pitch: Length)
 
 // Measured upright, with its allowances: `width` across the fabric and `length` along it.
 pub data Piece { shape: Shape, width: Length, length: Length }
@@ -323,9 +324,14 @@ fn tier_pieces(
   below: Allowance = if tier_index == design.tiers.size - 1 { design.hem_cm.units } else { seam }
   depth: Length = size.depths_cm[tier_index].units
   match design.tiers[tier_index] {
-    :ruffle(_) => {
+    :ruffle(gathered) => {
       full_length = edge_below(design, size, tier_index + 1)
       length = Length.of(seam + depth + below) else fail Problem.too_long
+      if gathered.one_piece {
+        width = Length.of(full_length + 2 * seam) else fail Problem.too_long
+        return [(Piece { shape: :whole_strip, width, length }, 1)]
+      }
+
       strips = ruffle.strips(full_length, seam, usable_width) else fail Problem.all_seam
       strips.map(each => (Piece { shape: :strip, width: each.width, length }, each.count))
     }

@@ -1,6 +1,6 @@
 import ./jobs { JobChoice }
 import ./model { Pattern }
-import ./samples { small_job, small_job_with }
+import ./samples { one_piece_job_with, small_job, small_job_with }
 
 fn cuts_in(source: Str, color: Str) -> List<Cut> {
   job = workshop.read(source)
@@ -36,6 +36,22 @@ test "strips are as wide as the fabric that they're cut from" {
   job = small_job_with(`["red", "gold"], "skirts": {"M": 1}`, `["gold", "red"], "skirts": {"M": 1}`)
   expect summary(job, "red") == ["8 M flare 752x457", "4 M frill 1360x180", "1 M frill 1088x180"]
   expect summary(job, "gold") == ["8 M frill 1480x180", "2 M frill 608x180", "4 M flare 752x457"]
+}
+
+test "a tier in one piece is one strip, with a seam allowance at each end" {
+  job = small_job_with(`"fullness": 2`, `"fullness": 2, "one_piece": true`)
+  expect summary(job, "gold") == ["3 M frill 6448x180"]
+  expect cuts_in(job, "red") == cuts_in(small_job, "red")
+
+  // Its seams lie along the fabric, so it doesn't matter that they'd take up this width.
+  expect summary(job.replace(`"width_cm": 150`, `"width_cm": 4`), "gold") == ["3 M frill 6448x180"]
+}
+
+test "a strip in one piece may be 1,000 km long with its allowances, but no more" {
+  expect summary(one_piece_job_with([("120", "99999998")]), "red")[1] == "3 XL band 1000000000x80"
+  expect cuts_in(one_piece_job_with([("120", "99999998.1")]), "red") fails Refusal {
+    message: "the XL band in red would be over 1,000 km long",
+  }
 }
 
 test "a color that nobody ordered has no pieces" {

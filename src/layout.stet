@@ -106,9 +106,14 @@ pub spec fn is_snug(rows: Rows, usable_width: Int) -> Bool {
   rows.groups.sum(group => across(group, group.count)) <= usable_width and is_trimmed(rows)
 }
 
-// A turned strip would catch the light differently from the rest of its ruffle.
-fn may_turn(piece: Piece, cloth: Cloth) -> Bool {
-  not cloth.is_one_way and piece.shape is :segment(_)
+// The ways that a piece may face, besides upright.
+fn turns(piece: Piece, cloth: Cloth) -> List<Facing> {
+  if cloth.is_one_way { return [] }
+  match piece.shape {
+    :segment(_) => [:head_to_tail, :sideways]
+    :whole_strip => if piece.width > cloth.usable_width { [:sideways] } else { [] }
+    :strip => []  // It would catch the light differently from the rest of its ruffle.
+  }
 }
 
 // Faces a cut's pieces whichever way would take the least cloth in rows of their own. On a tie,
@@ -118,11 +123,7 @@ fn face(index: Size, cut: Cut, cloth: Cloth) -> Group? {
 
   upright = Group { cut: index, piece: cut.piece, facing: :upright, count: cut.count }
   var choices: List<Group> = [upright]
-  if may_turn(cut.piece, cloth) {
-    choices.push(Group { ..upright, facing: :head_to_tail })
-    choices.push(Group { ..upright, facing: :sideways })
-  }
-
+  for facing in turns(cut.piece, cloth) { choices.push(Group { ..upright, facing }) }
   choices.retain(group => group.first_width() <= cloth.usable_width)
   choices.min_by(group => group.count.ceil_div(group.fitting(cloth.usable_width)) * group.length())
 }

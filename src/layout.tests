@@ -6,6 +6,10 @@ fn strips(count: Count, width: Length, length: Length) -> Cut {
   cut_of(count, Piece { shape: :strip, width, length })
 }
 
+fn whole_strips(count: Count, width: Length, length: Length) -> Cut {
+  cut_of(count, Piece { shape: :whole_strip, width, length })
+}
+
 fn segments(count: Count, width: Length, length: Length, pitch: Length) -> Cut {
   cut_of(count, Piece { shape: :segment(pitch), width, length })
 }
@@ -68,6 +72,19 @@ test "a wide segment lies sideways, except on one-way fabric" {
 test "segments aren't turned for nothing, and strips aren't turned at all" {
   expect facings(lay_out([segments(4, 700, 700, 600)], plain(1480))) == [:upright]
   expect facings(lay_out([strips(10, 800, 100)], plain(1480))) == [:upright]
+}
+
+// Sideways, all thirteen would fit in one row.
+test "a whole strip that fits across isn't turned, even to save cloth" {
+  plan = lay_out([whole_strips(13, each(600, 1100), 80)], each(plain(1100), one_way(1100)))
+  expect facings(plan) == [:upright]
+  expect total_length(plan) == 13 * 80
+}
+
+test "a whole strip that's too long lies sideways if its depth fits, except on one-way fabric" {
+  expect facings(lay_out([whole_strips(2, 1101, each(80, 1100))], plain(1100))) == [:sideways]
+  expect lay_out([whole_strips(2, 1101, 1101)], plain(1100)) fails TooWide { cut: 0 }
+  expect lay_out([whole_strips(2, 1101, 80)], one_way(1100)) fails TooWide { cut: 0 }
 }
 
 type Few = Int where 1 <= it <= 12

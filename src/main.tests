@@ -3,7 +3,9 @@ import json
 import sim
 import system { FakeDisk, FakeEnv, FakeLog, FakeStdout }
 import ./old_estimate { OldEstimator }
-import ./samples { banded_job, fabric, order, small_job, small_job_with }
+import ./samples {
+  banded_job, fabric, one_piece_job, one_piece_job_with, order, small_job, small_job_with,
+}
 import ./workshop { Workshop }
 
 with Env = FakeEnv.new(),
@@ -404,4 +406,148 @@ test "a name can't send control codes to the terminal through --buy" {
   expect run_on(small_job_with("red", `re\u001bd`).replace(`"M"`, `"M\u001b"`), ["--buy"]) == 0
   expect Stdout.out.contains("Cutting rows in re\u{fffd}d")
   expect not Stdout.out.has(0x1b)
+}
+
+test "a band in one piece that's too long to go across lies sideways" {
+  expect run_on(one_piece_job, ["--all-rows"]) == 0
+  expect Stdout.out == """
+    Color  Old estimate  Cutting length     Difference
+    red         0.410 m         1.300 m  0.890 m SHORT
+
+    1 of 1 order would have run short
+    Order  Color  Piece          Cut size  Missing
+    Ana    red    M band    78.0 x 8.0 cm   1 of 2
+           red    XL band  122.0 x 8.0 cm   3 of 3
+
+    Cutting rows in red (110.0 cm usable, any way)
+    Rows  Starting at      Each  Pieces in each row  Across x along
+    --- the old estimate runs out at 0.410 m ---
+       1      0.000 m  122.0 cm  3 x XL band         8.0 x 122.0 cm  sideways
+                                 1 x M band          78.0 x 8.0 cm
+       2      1.220 m    8.0 cm  1 x M band          78.0 x 8.0 cm
+
+    """
+}
+
+test "without one_piece, that band is joined from two strips" {
+  job = one_piece_job_with([(`, "one_piece": true`, each(`, "one_piece": false`, ""))])
+  expect run_on(job, ["--all-rows"]) == 0
+  expect Stdout.out == """
+    Color  Old estimate  Cutting length     Difference
+    red         0.410 m         0.400 m  0.010 m spare
+
+    No order would have run short.
+
+    Cutting rows in red (110.0 cm usable, any way)
+    Rows  Starting at    Each  Pieces in each row  Across x along
+     1-3      0.000 m  8.0 cm  1 x XL band         110.0 x 8.0 cm
+       4      0.240 m  8.0 cm  1 x M band          78.0 x 8.0 cm
+                               2 x XL band         14.0 x 8.0 cm
+       5      0.320 m  8.0 cm  1 x M band          78.0 x 8.0 cm
+                               1 x XL band         14.0 x 8.0 cm
+
+    """
+}
+
+test "a band that fits exactly is cut across, and one a millimeter longer isn't" {
+  job = one_piece_job_with([
+    (`"M": {"waist_cm": 76`, `"L": {"waist_cm": 108`),
+    ("120", "108.1"),
+    (`false}}`, `false}, "blue": {"width_cm": 112, "selvage_cm": 1, "one_way": false}}`),
+    (`{"M": 2, "XL": 3}}`, `{"L": 2}}, "Bea": {"colors": ["blue"], "skirts": {"XL": 2}}`),
+  ])
+  expect run_on(job, ["--all-rows"]) == 0
+  expect Stdout.out == """
+    Color  Old estimate  Cutting length     Difference
+    red         0.170 m         0.160 m  0.010 m spare
+    blue        0.170 m         1.101 m  0.931 m SHORT
+
+    1 of 2 orders would have run short
+    Order  Color  Piece          Cut size  Missing
+    Bea    blue   XL band  110.1 x 8.0 cm   2 of 2
+
+    Cutting rows in red (110.0 cm usable, any way)
+    Rows  Starting at    Each  Pieces in each row  Across x along
+     1-2      0.000 m  8.0 cm  1 x L band          110.0 x 8.0 cm
+
+    Cutting rows in blue (110.0 cm usable, any way)
+    Rows  Starting at      Each  Pieces in each row  Across x along
+    --- the old estimate runs out at 0.170 m ---
+       1      0.000 m  110.1 cm  2 x XL band         8.0 x 110.1 cm  sideways
+
+    """
+}
+
+test "another tier's strips fill the width beside a sideways band" {
+  job = """
+    \{
+      "design": \{"seam_cm": 1, "hem_cm": 2, "tiers": [
+        \{"name": "band", "shape": "ruffle", "fullness": 1.05, "one_piece": true},
+        \{"name": "frill", "shape": "ruffle", "fullness": 1.5}
+      ]},
+      "sizes": \{"XL": \{"waist_cm": 120, "depths_cm": [4, 20]}},
+      "fabrics": \{"red": \{"width_cm": 112, "selvage_cm": 1, "one_way": false}},
+      "orders": \{
+        "Ana": \{"colors": ["red", "red"], "skirts": \{"XL": 2}},
+        "Bea": \{"colors": ["red", "red"], "skirts": \{"XL": 2}}
+      }
+    }
+    """
+  expect run_on(job) == 0
+  expect Stdout.out == """
+    Color  Old estimate  Cutting length     Difference
+    red         2.010 m         2.890 m  0.880 m SHORT
+
+    2 of 2 orders would have run short
+    Order  Color  Piece            Cut size  Missing
+    Ana    red    XL frill   83.0 x 23.0 cm   1 of 2
+    Bea    red    XL frill  110.0 x 23.0 cm   1 of 2
+           red    XL frill   83.0 x 23.0 cm   2 of 2
+
+    Cutting rows in red (110.0 cm usable, any way)
+    Rows  Starting at      Each  Pieces in each row  Across x along
+       1      0.000 m  128.0 cm  4 x XL band         6.0 x 128.0 cm   sideways
+                                 1 x XL frill        83.0 x 23.0 cm
+     2-4      1.280 m   23.0 cm  1 x XL frill        110.0 x 23.0 cm
+    --- the old estimate runs out at 2.010 m ---
+       5      1.970 m   23.0 cm  1 x XL frill        110.0 x 23.0 cm
+     6-8      2.200 m   23.0 cm  1 x XL frill        83.0 x 23.0 cm
+
+    """
+}
+
+test "--buy keeps a sideways band off a shelf length that the wash leaves too short" {
+  job = one_piece_job_with([
+    ("false", `false, "bolt_cm": 200, "step_cm": 10, "shelf_cm": [125], "shrink_percent": 3`),
+    (`{"M": 2, "XL": 3}`, `{"M": 4, "XL": 15}`),
+  ])
+  expect run_on(job, ["--buy"]) == 0
+  expect Stdout.out == """
+    Color  From shelf  Whole bolts  Cut length   To buy
+    red       1.250 m  1 x 2.000 m     1.300 m  3.300 m
+
+    Cutting rows in red (110.0 cm usable, any way)
+    Shelf 1: 1.250 m, 1.212 m washed, 0.972 m left
+    Rows  Starting at    Each  Pieces in each row  Across x along
+     1-3      0.000 m  8.0 cm  1 x M band          78.0 x 8.0 cm
+
+    Cutting rows in red (110.0 cm usable, any way)
+    Bolt 1: 2.000 m, 1.940 m washed, 0.720 m left
+    Rows  Starting at      Each  Pieces in each row  Across x along
+       1      0.000 m  122.0 cm  13 x XL band        8.0 x 122.0 cm  sideways
+
+    Cutting rows in red (110.0 cm usable, any way)
+    Cut length: 1.300 m, 1.261 m washed, 0.041 m left
+    Rows  Starting at      Each  Pieces in each row  Across x along
+       1      0.000 m  122.0 cm  2 x XL band         8.0 x 122.0 cm  sideways
+                                 1 x M band          78.0 x 8.0 cm
+
+    """
+}
+
+test "--buy refuses a sideways band that's longer than a bolt, as it does any row" {
+  expect run_on(one_piece_job_with([("false", `false, "bolt_cm": 121.9`)]), ["--buy"]) == 1
+  expect Log.lines
+    == ["skirts: a row of red is 122.0 cm long, and doesn't fit on a bolt (121.9 cm once washed)"]
+  expect Stdout.out == ""
 }

@@ -174,7 +174,12 @@ test "a group of any size is printed as it lies" (piece: Piece, count: Count) {
     turn: :upright,
   }
 
-  facing: Facing = if piece.shape is :strip { :upright } else { each(Facing.all) }
+  facing: Facing = match piece.shape {
+    :strip => :upright
+    :whole_strip => each(Facing.upright, Facing.sideways)
+    :segment(_) => each(Facing.all)
+  }
+
   line = page.pieces(group_cells(Group { cut: 0, piece, facing, count }, [cut]))
   expect line == match (facing, piece.shape) {
     (:sideways, _) => Pieces {

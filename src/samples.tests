@@ -51,3 +51,28 @@ pub fn fabric(color: Str, fields: Str) -> Text {
 pub fn order(name: Str, band: Str, frill: Str, skirts: Int) -> Text {
   "\"{name}\": \{\"colors\": [\"{band}\", \"{frill}\"], \"skirts\": \{\"M\": {skirts}}}"
 }
+
+// The skirts are just a band in one piece, on fabric that has 110 cm between its selvages.
+pub const one_piece_job = """
+  \{
+    "design": \{"seam_cm": 1, "hem_cm": 2, "tiers": [
+      \{"name": "band", "shape": "ruffle", "fullness": 1, "one_piece": true}
+    ]},
+    "sizes": \{
+      "M": \{"waist_cm": 76, "depths_cm": [5]},
+      "XL": \{"waist_cm": 120, "depths_cm": [5]}
+    },
+    "fabrics": \{"red": \{"width_cm": 112, "selvage_cm": 1, "one_way": false}},
+    "orders": \{"Ana": \{"colors": ["red"], "skirts": \{"M": 2, "XL": 3}}}
+  }
+  """
+
+pub fn one_piece_job_with(changes: [(Str, Str)]) -> Text {
+  var job: Text = one_piece_job
+  for (part, replacement) in changes {
+    expect job.contains(part)
+    job = job.replace(part, replacement)
+  }
+
+  job
+}
