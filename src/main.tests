@@ -551,3 +551,30 @@ test "--buy refuses a sideways band that's longer than a bolt, as it does any ro
     == ["skirts: a row of red is 122.0 cm long, and doesn't fit on a bolt (121.9 cm once washed)"]
   expect Stdout.out == ""
 }
+
+test "a band that's too long and too deep to go across exits with 1" {
+  job = one_piece_job_with([("[5]", "[107.1]"), (`{"M": 2, "XL": 3}`, `{"XL": 1}`)])
+  expect run_on(job, each(["--buy"], ["--all-rows"])) == 1
+  expect Log.lines[0].starts_with("skirts: the XL band is 122.0 x 110.1 cm, and doesn't fit on red")
+  expect Stdout.out == ""
+}
+
+test "on one-way fabric, a band in one piece is cut across or else exits with 1" {
+  option = each("--buy", "--all-rows")
+  expect run_on(one_piece_job_with([("false", "true"), ("120", "108.1")]), [option]) == 1
+  expect Log.lines[0].starts_with("skirts: the XL band is 110.1 x 8.0 cm, and doesn't fit on red")
+  expect Stdout.out == ""
+
+  expect run_on(one_piece_job_with([("false", "true"), ("120", "108")]), [option]) == 0
+  expect Stdout.out.contains("1 x XL band         110.0 x 8.0 cm\n")
+}
+
+test "a bad one_piece, or one on a circle, exits with 1" {
+  job = each(
+    one_piece_job_with([("true", `"yes"`)]),
+    small_job_with(`"segments": 4`, `"segments": 4, "one_piece": true`),
+  )
+  expect run_on(job) == 1
+  expect Log.lines[0].starts_with("skirts: design.tiers[0].one_piece: ")
+  expect Stdout.out == ""
+}

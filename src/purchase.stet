@@ -1,6 +1,6 @@
 // For each color, sets the cloth that its rows take beside what the old estimator would have
 // bought.
-import ./cutting_list { Cut }
+import ./cutting_list { Cut, Piece }
 import ./layout { Cloth, Rows }
 import ./old_estimate
 import ./shortfall { Loss }
@@ -96,11 +96,24 @@ pub fn plan_color(job: Workshop, color: Str, fabric: Fabric) -> Plan {
     dimensions = units.dimensions(cut.piece.width, cut.piece.length)
     fail Refusal {
       message: "the {cut.label()} is {dimensions}, and doesn't fit on {color} "
-        + "({cloth.description()}): use more segments or wider fabric",
+        + "({cloth.description()}): {remedy(cut.piece, cloth)}",
     }
   }
 
   length = layout.total_length(rows)
     else fail Refusal { message: "there's too much {color} to count" }
   Plan { color, cloth, cuts, rows, length }
+}
+
+// What could be changed, when a piece doesn't fit across the cloth in any way that it may face.
+fn remedy(piece: Piece, cloth: Cloth) -> Text {
+  if piece.shape is not :whole_strip { return "use more segments or wider fabric" }
+
+  to_turn_it = match (cloth.is_one_way, piece.length > cloth.usable_width) {
+    (true, true) => "a shallower tier on fabric that isn't one-way"
+    (true, false) => "fabric that isn't one-way"
+    (false, _) => "a shallower tier"
+  }
+
+  "set one_piece to false, or use wider fabric or {to_turn_it}"
 }

@@ -4,7 +4,7 @@ import ./cutting_list { Piece }
 import ./jobs { JobChoice }
 import ./model
 import ./old_estimate { OldEstimator }
-import ./samples { small_job, small_job_with }
+import ./samples { one_piece_job_with, small_job, small_job_with }
 import ./shortfall
 
 // Red has twelve segments in rows of their own. Gold has twelve full strips, and three short ones
@@ -27,6 +27,32 @@ test "a segment that doesn't fit is refused" {
     message: "the M flare is 75.2 x 45.7 cm, and doesn't fit on red (75.1 cm usable, one way): "
       + "use more segments or wider fabric",
   }
+}
+
+test "a band that can't be cut in one piece is refused, with what would let it lie sideways" {
+  (depth, one_way, message) = each(
+    (
+      "107.1",
+      "false",
+      "the XL band is 122.0 x 110.1 cm, and doesn't fit on red (110.0 cm usable, any way): "
+        + "set one_piece to false, or use wider fabric or a shallower tier",
+    ),
+    (
+      "107",
+      "true",
+      "the XL band is 122.0 x 110.0 cm, and doesn't fit on red (110.0 cm usable, one way): "
+        + "set one_piece to false, or use wider fabric or fabric that isn't one-way",
+    ),
+    (
+      "107.1",
+      "true",
+      "the XL band is 122.0 x 110.1 cm, and doesn't fit on red (110.0 cm usable, one way): "
+        + "set one_piece to false, or use wider fabric or a shallower tier on fabric that isn't "
+        + "one-way",
+    ),
+  )
+  source = one_piece_job_with([("[5]", "[{depth}]"), ("false", one_way)])
+  expect compare(workshop.read(source)) fails Refusal { message: refusal } and refusal == message
 }
 
 test "a total that's too long to count is refused before Python sees it" {
