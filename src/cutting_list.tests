@@ -78,7 +78,8 @@ test "a tier that can't be cut or counted is refused by name" {
 
 fn Cut.pattern(self) -> Pattern {
   pitch: Int? = if @piece.shape is :segment(pitch) { pitch } else { none }
-  Pattern { label: @label(), width: @piece.width, length: @piece.length, pitch }
+  one_piece = @piece.shape is :whole_strip
+  Pattern { label: @label(), width: @piece.width, length: @piece.length, pitch, one_piece }
 }
 
 test "each order's share of the list is just what its skirts need" (choice: JobChoice) {

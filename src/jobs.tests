@@ -29,9 +29,17 @@ table Bolt | width: Int {
   ribbon   | 50
 }
 
+// Most ruffles are joined, since a long one in one piece refuses any job on one-way fabric.
+table Joining | one_piece: Bool {
+  joined      | false
+  also_joined | false
+  unjoined    | true
+}
+
 data TierChoice {
   is_circle: Bool,
   gathering: Few,
+  joining: Joining,
   sweep: Sweep,
   spare_segments: Several,
   small_depth: Stretch,
@@ -60,7 +68,11 @@ fn TierChoice.tier(self, name: Text) -> Tier {
     return :circle(Circle { name, degrees, segments: degrees.ceil_div(180) + @spare_segments })
   }
 
-  :ruffle(Ruffle { name, fullness: Ratio.units(100 + 17 * @gathering) })
+  :ruffle(Ruffle {
+    name,
+    fullness: Ratio.units(100 + 17 * @gathering),
+    one_piece: @joining.one_piece,
+  })
 }
 
 fn FabricChoice.fabric(self) -> Fabric {

@@ -5,7 +5,7 @@ import ./circle
 import ./workshop { Fabric, SkirtSize, Workshop }
 
 // A piece as it's measured upright. Only a segment has a pitch.
-pub data Pattern { label: Text, width: Int, length: Int, pitch: Int? }
+pub data Pattern { label: Text, width: Int, length: Int, pitch: Int?, one_piece: Bool = false }
 
 // Every piece that an order needs in one color, one by one.
 pub data Needs { order: Text, pieces: List<Pattern> }
@@ -35,10 +35,13 @@ pub fn can_cut(job: Workshop, color: Str) -> Bool {
   orders = needs(job, color) else return false
   orders.all(order => order.pieces.all(piece => {
     piece.width <= between_selvages(fabric)
-      or (piece.pitch is not none
-        and not fabric.one_way
-        and piece.length <= between_selvages(fabric))
+      or (may_lie_sideways(piece, fabric) and piece.length <= between_selvages(fabric))
   }))
+}
+
+pub fn may_lie_sideways(piece: Pattern, fabric: Fabric) -> Bool {
+  not fabric.one_way
+    and (piece.pitch is not none or (piece.one_piece and piece.width > between_selvages(fabric)))
 }
 
 pub fn fabric_in(job: Workshop, color: Str) -> Fabric {
@@ -80,12 +83,19 @@ fn one_tier(job: Workshop, size_name: Str, index: Size, fabric: Fabric) -> List<
   depth = size.depths_cm[index].units
   match job.design.tiers[index] {
     :ruffle(ruffle) => {
-      shown = try strips_shown(edges(job, size)[index + 1], between_selvages(fabric) - 2 * seam)
+      full = edges(job, size)[index + 1]
+      shown: List<Int> = if ruffle.one_piece {
+        [full]
+      } else {
+        try strips_shown(full, between_selvages(fabric) - 2 * seam)
+      }
+
       shown.map(part => Pattern {
         label: "{size_name} {ruffle.name}",
         width: seam + part + seam,
         length: seam + depth + below,
         pitch: none,
+        one_piece: ruffle.one_piece,
       })
     }
     :circle(ring) => {

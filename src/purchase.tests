@@ -108,6 +108,7 @@ test "the rows make exactly the skirts that were ordered" (choice: JobChoice) {
             edge = (edge * ruffle.fullness.units + 99) / 100
             expect pieces.sum(piece => piece.width) - pieces.size * 2 * seam == skirts * edge
             expect pieces.all(piece => piece.length == seam + depth + below)
+            if ruffle.one_piece { expect pieces.size == skirts }
           }
           :circle(ring) => {
             box = circle.segment(ring, edge, depth, seam, below) else panic("it's small")
@@ -142,6 +143,30 @@ test "rows stay within the selvages, and nothing is turned on one-way fabric" (c
 
       expect across <= fabric.width_cm.units - fabric.selvage_cm.units
     }
+  }
+}
+
+test "one_piece changes neither the old estimate nor the pieces of other tiers" (
+  choice: JobChoice,
+) {
+  job = choice.job()
+  var joined = job, whole_tiers = Set<Int>()
+  for index, edit tier in joined.design.tiers {
+    if edit tier is :ruffle(ruffle) and ruffle.one_piece {
+      ruffle.one_piece = false
+      whole_tiers.add(index)
+    }
+  }
+
+  expect old_estimate.purchases(job) == old_estimate.purchases(joined)
+  for color, fabric in job.fabrics {
+    if model.needs(joined, color) is none { continue }
+    others = [job, joined].map(each => {
+      cutting_list.for_fabric(each, color, fabric)
+        .filter(cut => not whole_tiers.has(cut.tier_index))
+    })
+
+    expect others[0] == others[1]
   }
 }
 

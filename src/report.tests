@@ -296,7 +296,7 @@ test "the printed rows fit the fabric, and only turn what may be turned" (choice
       var across = 0
       for pieces in rows.pieces {
         pattern = pattern_of(pieces, needed)
-        expect pieces.turn == :upright or (pattern.pitch is not none and not fabric.one_way)
+        expect pieces.turn == :upright or model.may_lie_sideways(pattern, fabric)
         if pieces.turn is :head_to_tail(pitch) {
           expect pitch == pattern.pitch
           across += pieces.across + (pieces.count - 1) * pitch
