@@ -285,12 +285,13 @@ spec fn makes_tier(
   seam = design.seam_cm.units
   below = if tier_index + 1 < design.tiers.size { seam } else { design.hem_cm.units }
   match tier {
-    :ruffle(_) => {
+    :ruffle(gathered) => {
       full_length = finished_edge(design, size, tier_index + 1) else return false
       pieces.sum(((strip, count)) => count * (strip.width - 2 * seam)) == full_length
         and (pieces.sum(((_, count)) => count) - 1) * (usable_width - 2 * seam) < full_length
+        and (not gathered.one_piece or pieces.sum(((_, count)) => count) == 1)
         and every (strip, _) in pieces {
-          strip.shape is :strip
+          (if gathered.one_piece { strip.shape is :whole_strip } else { strip.shape is :strip })
             and strip.width > 2 * seam
             and strip.length == seam + depth.units + below
         }
@@ -315,9 +316,9 @@ fn tier_pieces(
   require size.depths_cm.size == design.tiers.size
   claim if succeeds { makes_tier(result, design, size, tier_index, usable_width) }
 
-  // A strip is never the reason that a job doesn't fit its fabric.
+  // A strip is never the reason that a job doesn't fit its fabric, unless it has to be whole.
   claim if succeeds {
-    every (piece, _) in result { piece.shape is :segment(_) or piece.width <= usable_width }
+    every (piece, _) in result { piece.shape is not :strip or piece.width <= usable_width }
   }
 
   seam: Allowance = design.seam_cm.units

@@ -63,14 +63,23 @@ pub spec fn along(group: Group) -> Int {
 
 spec fn can_fit(piece: Piece, cloth: Cloth) -> Bool {
   piece.width <= cloth.usable_width
-    or (not cloth.is_one_way and piece.shape is :segment(_) and piece.length <= cloth.usable_width)
+    or (not cloth.is_one_way and piece.shape is not :strip and piece.length <= cloth.usable_width)
+}
+
+spec fn may_face(piece: Piece, facing: Facing, cloth: Cloth) -> Bool {
+  if facing is :upright { return true }
+  not cloth.is_one_way and match piece.shape {
+    :segment(_) => true
+    :whole_strip => facing is :sideways and piece.width > cloth.usable_width
+    :strip => false
+  }
 }
 
 // The group holds the very piece that the cutting list asks for, and faces a way that it may.
 pub spec fn is_faithful(group: Group, cuts: [Cut], cloth: Cloth) -> Bool {
   group.cut < cuts.size
     and group.piece == cuts[group.cut].piece
-    and (group.facing is :upright or (not cloth.is_one_way and group.piece.shape is :segment(_)))
+    and may_face(group.piece, group.facing, cloth)
 }
 
 pub spec fn count_in(groups: [Group], cut: Int) -> Int {
