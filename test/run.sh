@@ -111,3 +111,38 @@ with open(sys.argv[1]) as file:
             segments[int(pieces[2])] += alike * rows * int(pieces[1])
 assert segments == dict.fromkeys(range(3000), 4)
 END
+
+# With waistbands in one piece on 90 cm cloth, each customer gets one, sideways only if it has to be.
+python3 - bespoke.json > bands.json <<'END'
+import json, sys
+
+with open(sys.argv[1]) as file:
+    job = json.load(file)
+job["design"]["tiers"][0]["one_piece"] = True
+job["fabrics"]["black"] = {"width_cm": 90, "selvage_cm": 1, "one_way": False}
+for order in job["orders"].values():
+    order["colors"][0] = "black"
+print(json.dumps(job))
+END
+"$PROGRAM" --all-rows bands.json > report
+python3 - report <<'END'
+import re, sys
+
+bands = []
+with open(sys.argv[1]) as file:
+    for line in file:
+        if start := re.match(r" *(\d+)(?:-(\d+))? +[\d.]+ m ", line):
+            rows = int(start[2] or start[1]) - int(start[1]) + 1
+        if pieces := re.search(r"(\d+) x size (\d+) waistband +(.*)", line):
+            bands += rows * int(pieces[1]) * [(int(pieces[2]), " ".join(pieces[3].split()))]
+assert len(bands) == 3000
+for n, (size, placement) in enumerate(sorted(bands)):
+    cut = (((550 + n % 601) * 105 + 99) // 100 + 20) / 10
+    assert (size, placement) == (n, f"{cut} x 6.0 cm" if cut <= 88 else f"6.0 x {cut} cm sideways")
+END
+
+# A billion sideways bands, two to a row and a row to a bolt, are answered at once.
+sed 's/"fullness": 1/&, "one_piece": true/; s/"waist_cm": 100/"waist_cm": 120/; s/"bolt_cm": 50/"bolt_cm": 200/' \
+  billion.json > billion_bands.json
+timeout 10 "$PROGRAM" --buy billion_bands.json > list
+grep -q '^red .* 499999999 x 2.000 m  *1.220 m  999999999.220 m$' list
