@@ -33,3 +33,44 @@ These follow the rules as they're written, but could hurt someone.
 4. **Two sizes whose names look alike still look alike on the page.** With sizes `"M"` and `"M\u200b"`
    (a pasted zero-width space), both have a "M flare (tier 2)", and only their measurements tell them
    apart. With `"M"` and `"M "`, the labels differ by one space. Numbering the tiers doesn't help here.
+
+## 2027-01-09, at b8182d2: no bug found
+
+A second look, where the review above didn't go. Its four cases still stand, as the code is the same.
+
+### What I tried, in the built program
+- 2,000 everyday jobs, each run again with one thing changed. Reordering or merging orders never
+  changed what to buy, an extra skirt never lowered it, and a first shelf length or less shrinkage
+  never raised it. In three pairs, wider cloth or allowing turns raised it (see case 7).
+- 300 jobs without `one_piece`, against a build from before that field. Both pages were identical.
+- 204 jobs built so that the old estimate is exactly enough. None was called short.
+- Numbers that could be misread, such as `76.25`, `"76,5"`, `7.6e1` and 2^64 + 76, and keys repeated
+  through an escape. Each was read exactly or refused. Names with NUL, Unicode line separators, Hebrew
+  or 5,000 letters got through Python in the C locale, and left the page's lines in place.
+- Starting it through a link, from a moved folder, with odd file names, with no environment, with
+  misleading `PYTHON*` settings, and beside a stray estimator.py. The answer was the same.
+- Stopping, pausing or killing it partway, replacing the job meanwhile, and a slow reader. It only
+  exited with 0 after a whole report, and left no Python running.
+- Large jobs of other kinds: 100,000 orders, 2,000 colors, 300 tiers and 100,000 shelf lengths each
+  take under 3 s. The slowest was `--buy` for 10,000 sizes on 10 m bolts, at 17 s.
+
+### For the owner to decide
+These too follow the rules as they're written.
+
+5. **One sideways band can nearly double the cloth, and call an order short that needn't be.** Take a
+   single `one_piece` tier (fullness 1, 4 cm deep, seam and hem 1) on 112 cm cloth with 1 cm selvages,
+   for one skirt with a 120 cm waist and twenty with 102 cm. The report says 2.360 m, SHORT of the old
+   1.280 m, with 18 bands missing, and `--buy` buys 2.360 m. But all twenty 104 x 6 cm bands would fit
+   beside the 6 x 122 cm one, in 1.220 m. Only one is put there, since pieces aren't stacked. The
+   ticket's cases ask for that, but one pass was agreed to be enough before there were sideways bands.
+6. **A one-piece strip that's longer than a bolt is refused without saying which, or what to change.**
+   In examples/bolts.json, give the frill `one_piece`, and gold a `bolt_cm` of 1000. The report accepts
+   it, and `--buy` says only "a row of gold is 1234.4 cm long, and doesn't fit on a bolt (970.0 cm once
+   washed)". The ticket wants a strip that can't be cut in one piece named by size, tier and color,
+   with a remedy, but also has `--buy` treat its rows like any others. NOTES.md follows the second.
+7. **Cloth that may be turned can cost more than the same cloth marked one-way.** Take a band (fullness
+   1.05), a 720-degree tier in 6 segments, and ruffles of 1.5 and 1.25 (seam 1, hem 2), on 140 cm cloth
+   with 1 cm selvages. Order 29 skirts with a 64 cm waist and depths [4, 31, 13, 25], and 24 with 76 cm
+   and [4, 33, 15, 27]. `--buy` lists 214.729 m, or 210.289 m with `one_way` true. The larger segments
+   are turned to save cloth in rows of their own, when upright they'd share rows with the smaller ones.
+   It's rare: 2 of 1,903 such pairs, and about 2% each time.
