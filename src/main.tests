@@ -516,6 +516,85 @@ test "another tier's strips fill the width beside a sideways band" {
     """
 }
 
+test "bands are stacked beside a sideways one, so that nobody runs short" {
+  job = one_piece_job_with([
+    (`"hem_cm": 2`, `"hem_cm": 1`),
+    ("[5]", "[4]"),
+    (`"M": {"waist_cm": 76`, `"L": {"waist_cm": 102`),
+    (`{"M": 2, "XL": 3}`, `{"XL": 1, "L": 20}`),
+  ])
+  expect run_on(job, ["--all-rows"]) == 0
+  expect Stdout.out == """
+    Color  Old estimate  Cutting length     Difference
+    red         1.280 m         1.220 m  0.060 m spare
+
+    No order would have run short.
+
+    Cutting rows in red (110.0 cm usable, any way)
+    Rows  Starting at      Each  Pieces in each row  Across x along
+       1      0.000 m  122.0 cm  1 x XL band         6.0 x 122.0 cm  sideways
+                                 20 x L band         104.0 x 6.0 cm  stacked 20 deep
+
+    """
+}
+
+// The stacks hold 20 and 5, and the old estimate ends just where the thirteenth band does.
+test "a stacked band is only missing if its own end is past the old estimate" {
+  job = one_piece_job_with([
+    (`"hem_cm": 2`, `"hem_cm": 1`),
+    ("[5]", "[4]"),
+    ("120", "118"),
+    (`"M": {"waist_cm": 76`, `"XS": {"waist_cm": 48`),
+    (`{"M": 2, "XL": 3}}`, `{"XL": 1, "XS": 20}}, "Bea": {"colors": ["red"], "skirts": {"XS": 5}}`),
+  ])
+  expect run_on(job) == 0
+  expect Stdout.out == """
+    Color  Old estimate  Cutting length     Difference
+    red         0.780 m         1.200 m  0.420 m SHORT
+
+    2 of 2 orders would have run short
+    Order  Color  Piece          Cut size  Missing
+    Ana    red    XL band  120.0 x 6.0 cm   1 of 1
+           red    XS band   50.0 x 6.0 cm  2 of 20
+    Bea    red    XS band   50.0 x 6.0 cm   5 of 5
+
+    Cutting rows in red (110.0 cm usable, any way)
+    Rows  Starting at      Each  Pieces in each row  Across x along
+    --- the old estimate runs out at 0.780 m ---
+       1      0.000 m  120.0 cm  1 x XL band         6.0 x 120.0 cm  sideways
+                                 25 x XS band        50.0 x 6.0 cm   stacked 20 deep
+
+    """
+}
+
+test "stacks of segments nest head to tail beside a sideways band" {
+  job = """
+    \{
+      "design": \{"seam_cm": 1, "hem_cm": 2, "tiers": [
+        \{"name": "band", "shape": "ruffle", "fullness": 1, "one_piece": true},
+        \{"name": "flare", "shape": "circle", "degrees": 360, "segments": 8}
+      ]},
+      "sizes": \{"XL": \{"waist_cm": 120, "depths_cm": [4, 30]}},
+      "fabrics": \{"red": \{"width_cm": 112, "selvage_cm": 1, "one_way": false, "step_cm": 10}},
+      "orders": \{"Ana": \{"colors": ["red", "red"], "skirts": \{"XL": 2}}}
+    }
+    """
+  expect run_on(job, ["--buy"]) == 0
+  expect Stdout.out == """
+    Color  From shelf  Whole bolts  Cut length   To buy
+    red       0.000 m         none     2.700 m  2.700 m
+
+    Cutting rows in red (110.0 cm usable, any way)
+    Cut length: 2.700 m, 2.700 m washed, 0.088 m left
+    Rows  Starting at      Each  Pieces in each row  Across x along
+       1      0.000 m  122.0 cm  2 x XL band         6.0 x 122.0 cm  sideways
+                                 6 x XL flare        41.0 x 34.8 cm  head to tail, every 30.2 cm, stacked 3 deep
+     2-4      1.220 m   34.8 cm  3 x XL flare        41.0 x 34.8 cm  head to tail, every 30.2 cm
+       5      2.264 m   34.8 cm  1 x XL flare        41.0 x 34.8 cm
+
+    """
+}
+
 test "--buy keeps a sideways band off a shelf length that the wash leaves too short" {
   job = one_piece_job_with([
     ("false", `false, "bolt_cm": 200, "step_cm": 10, "shelf_cm": [125], "shrink_percent": 3`),
