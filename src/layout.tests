@@ -165,3 +165,83 @@ test "of two pieces that are equally long as they lie, the wider goes first" {
   plan = lay_out([segments(1, 1600, 500, 1600), strips(1, 900, 1600)], plain(1480))
   expect each_row(plan) == [[1, 0]]
 }
+
+// The rest of this file lays small, crowded cases of every kind of piece one piece at a time.
+
+type Kind = strip | whole_strip | segment
+data CutChoice { kind: Kind, count: Few, width: Few, length: Few, nesting: Few }
+
+fn CutChoice.cut(self) -> Cut {
+  match @kind {
+    :strip => strips(@count, @width, @length)
+    :whole_strip => whole_strips(@count, @width, @length)
+    :segment => segments(@count, @width, @length, @width - @nesting % (@width / 2 + 1))
+  }
+}
+
+// How a cut's pieces face on cloth that may be turned, or none if they don't fit.
+fn thriftiest(cut: Cut, usable_width: Int) -> Facing? {
+  allowed: List<Facing> = match cut.piece.shape {
+    :whole_strip if cut.piece.width > usable_width => [:sideways]
+    :whole_strip | :strip => [:upright]
+    :segment(_) => copy Facing.all
+  }
+
+  fitting = allowed.filter(facing => cloth_alone(cut, facing, usable_width) is not none)
+  fitting.min_by(facing => cloth_alone(cut, facing, usable_width) else panic("it fits"))
+}
+
+// The cuts that fit across the cloth somehow.
+fn cuts_from(choices: [CutChoice?], usable_width: Int) -> List<Cut> {
+  cuts = choices.filter_map(choice => choice.map(chosen => chosen.cut()))
+  cuts.filter(cut => thriftiest(cut, usable_width) is not none)
+}
+
+// Each place across the row holds a stack of pieces, as their positions in the cutting list.
+data SlowRow { length: Int, may_stack: Bool, width: Int, places: List<List<Size>> }
+
+// Puts each piece in the first row that has room, on the last stack or else beside it.
+fn one_by_one(cuts: [Cut], facing: [Facing], usable_width: Int) -> List<SlowRow> {
+  var pieces = List<Size>(), rows = List<SlowRow>()
+  for index, cut in cuts { pieces.grow_by(cut.count, index) }
+  sizes = List.filled_by(cuts.size, index => extent(cuts[index].piece, facing[index], 1))
+  pieces.sort_by(index => (-sizes[index].1, -sizes[index].0))
+  for index in pieces {
+    piece = cuts[index].piece
+    (width, length) = sizes[index]
+    var is_placed = false
+    for edit row in rows {
+      edit stack = row.places[row.places.size - 1]
+      is_alike = stack[0] == index
+      added = if is_alike { extent(piece, facing[index], 2).0 - width } else { width }
+      if row.may_stack and is_alike and (stack.size + 1) * length <= row.length {
+        stack.push(index)
+      } else if row.width + added <= usable_width {
+        row.places.push([index])
+        row.width += added
+      } else {
+        continue
+      }
+
+      is_placed = true
+      break
+    }
+
+    if not is_placed {
+      may_stack = piece.shape is :whole_strip and facing[index] is :sideways
+      rows.push(SlowRow { length, may_stack, width, places: [[index]] })
+    }
+  }
+
+  rows
+}
+
+test "no piece waits for a later row if an earlier one has room for it" (choices: [CutChoice?; 5]) {
+  usable_width = each(5, 8, 11)
+  cuts = cuts_from(choices, usable_width)
+  facing = cuts.filter_map(cut => thriftiest(cut, usable_width))
+  expected = one_by_one(cuts, facing, usable_width)
+  plan = lay_out(cuts, plain(usable_width))
+  expect each_row(plan) == expected.map(row => row.places.flat_map(stack => copy stack))
+  expect total_length(plan) == expected.sum(row => row.length)
+}
