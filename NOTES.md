@@ -6,8 +6,8 @@
   SPEC.md and rule 3 forbid, so for now the job is refused.
 
 ## Rules that must always hold
-1. Every piece that the skirts need is in the cutting rows exactly once.
-2. Every row fits within the fabric's usable width, and no two pieces overlap.
+1. Every piece that the skirts need is in the cutting rows exactly once, stacked or not.
+2. Every piece lies within its row and the fabric's usable width, and no two pieces overlap.
 3. Pieces on one-way fabric are never turned.
 4. A ruffle's strips reach its full length after all the joining seams are taken off.
 5. If I buy what `--buy` lists and wash it with my shelf's cloth, I can cut every piece exactly once.
@@ -43,13 +43,19 @@
 - `one_piece` is only `true` or `false`, with no quotes. On a circle tier, even `false` refuses the job.
 - A `Cut size` is measured upright, so a strip's has the way round the skirt first, however it lies.
 - Rows go from the longest pieces to the shortest, and shorter pieces fill the width that's left.
-  The layout makes one pass, and doesn't stack small pieces beside long ones.
+  The layout makes one pass.
+- Only a row whose first piece is a sideways `one_piece` strip has stacks. Each place across it holds
+  as many of one piece, end to end from the row's start, as fit in the row. An exact fit counts. One
+  stack is filled before the next is begun, and stacking plays no part in which way pieces face.
+- A line counts all its pieces, and gives the size of one. If its deepest stack has two or more, it
+  ends with that, as in `sideways, stacked 2 deep`. `head to tail` is only said of two stacks or more.
 - Segments may turn on fabric that isn't one-way, even across the grain. Strips are never turned,
   apart from a `one_piece` strip that's too long to go across.
 - The segments of one size and tier in one color are all laid one way: upright, head to tail or
   sideways, whichever would take the least cloth in rows of their own. A tie leaves them upright.
 - A segment that doesn't fit the fabric refuses the whole job. It's never split into more segments.
-- In the row where the old estimate runs out, a piece that ends within the cloth isn't missing.
+- In the row where the old estimate runs out, a piece whose own end is within the cloth isn't
+  missing, even if the rest of its stack is.
 - Names are matched exactly, including their case and spaces, so "Ana" and "Ana " are two orders.
 - An unknown field, a name with nothing visible in it, or a size, color or order that's listed twice,
   refuses the job. So does `null` for an optional field: leave the field out instead.

@@ -9,11 +9,12 @@ pub fn Cloth.description(self) -> Text {
   "{in_centimeters(@usable_width)} usable, {if @is_one_way { "one way" } else { "any way" }}"
 }
 
-// Head to tail, the first piece is upright, the second is given a half turn, and so on.
+// Head to tail, the first stack is upright, the second is given a half turn, and so on.
 pub type Facing = upright | head_to_tail | sideways
 
-// `count` pieces side by side. `cut` is their position in the cutting list.
-pub data Group { cut: Size, piece: Piece, facing: Facing, count: Count }
+// `count` pieces, in stacks that lie side by side. A stack is `per_stack` pieces end to end from
+// the row's start, and only the last may have fewer. `cut` is their position in the cutting list.
+pub data Group { cut: Size, piece: Piece, facing: Facing, count: Count, per_stack: Count = 1 }
 
 // `count` alike rows, one after another, that each take `length` of cloth and hold all of `groups`.
 pub data Rows { count: Count, length: Length, groups: List<Group> }
@@ -27,34 +28,47 @@ pub fn Group.length(self) -> Length {
   if @facing is :sideways { @piece.width } else { @piece.length }
 }
 
-// What the first piece takes across the fabric.
-fn Group.first_width(self) -> Length {
+// What the first stack takes across the fabric.
+pub fn Group.first_width(self) -> Length {
   if @facing is :sideways { @piece.length } else { @piece.width }
 }
 
-// What each later piece adds to that.
+// What each later stack adds to that.
 pub fn Group.pitch(self) -> Length {
   if @facing is :head_to_tail and @piece.shape is :segment(pitch) { pitch } else { @first_width() }
 }
 
-fn Group.width(self) -> Int { @first_width() + (@count - 1) * @pitch() }
+pub fn Group.stack_count(self) -> Count { @count.ceil_div(@per_stack) }
 
-// How many of the group's pieces fit side by side in `room`.
+pub fn Group.deepest_stack(self) -> Count { min(@count, @per_stack) }
+
+fn Group.width(self) -> Int { @first_width() + (@stack_count() - 1) * @pitch() }
+
+// The group as it lies in a row that begins with `first`, whose pieces are at least as long.
+fn Group.in_row_of(self, first: Group) -> Group {
+  claim result.per_stack == 1 or result.per_stack * along(result) <= along(first)
+
+  is_stacked = first.piece.shape is :whole_strip and first.facing is :sideways
+  Group { ..self, per_stack: if is_stacked { first.length() / @length() } else { 1 } }
+}
+
+// How many of the group's pieces fit in `room` across the fabric.
 fn Group.fitting(self, room: Size) -> Size {
   if @first_width() > room { return 0 }
-  min(@count, 1 + (room - @first_width()) / @pitch())
+  min(@count, @per_stack * (1 + (room - @first_width()) / @pitch()))
 }
 
 // These restate the measurements for the claims, apart from the code that fills the rows.
 spec fn across(group: Group, count: Int) -> Int {
   piece = group.piece
+  stacks = (count + group.per_stack - 1) / group.per_stack
   if count == 0 { return 0 }
-  if group.facing is :sideways { return count * piece.length }
+  if group.facing is :sideways { return stacks * piece.length }
   if group.facing is :head_to_tail and piece.shape is :segment(pitch) {
-    return (count - 1) * pitch + piece.width
+    return (stacks - 1) * pitch + piece.width
   }
 
-  count * piece.width
+  stacks * piece.width
 }
 
 pub spec fn along(group: Group) -> Int {
@@ -100,15 +114,19 @@ spec fn is_part_of(part: Group, groups: [Group]) -> Bool {
 spec fn row_width(groups: [Group], per_row: [Size]) -> Int {
   last = per_row.size - 1
   if last < 0 or last >= groups.size { return 0 }
-  row_width(groups, per_row[..last]) + across(groups[last], per_row[last])
+  row_width(groups, per_row[..last]) + across(groups[last].in_row_of(groups[0]), per_row[last])
 }
 
 pub spec fn cloth_taken(plan: [Rows]) -> Int { plan.sum(rows => rows.count * rows.length) }
 
+// No piece runs past the end of its row, even at the top of a stack.
+pub spec fn holds_its_stacks(rows: Rows) -> Bool {
+  every group in rows.groups { group.per_stack * along(group) <= rows.length }
+}
+
 // The rows are just as long as their longest piece.
 pub spec fn is_trimmed(rows: Rows) -> Bool {
-  (every group in rows.groups { along(group) <= rows.length })
-    and (any group in rows.groups { along(group) == rows.length })
+  holds_its_stacks(rows) and any group in rows.groups { along(group) == rows.length }
 }
 
 pub spec fn is_snug(rows: Rows, usable_width: Int) -> Bool {
@@ -155,7 +173,10 @@ pub fn lay_out(cuts: [Cut], cloth: Cloth) -> List<Rows> {
 
   var waiting = List<Group>()
   for index, cut in cuts {
-    invariant every group in waiting { is_faithful(group, cuts, cloth) }
+    invariant every group in waiting {
+      is_faithful(group, cuts, cloth) and group.first_width() <= cloth.usable_width
+    }
+
     invariant every at in 0..cuts.size {
       count_in(waiting, at) == if at < index { cuts[at].count } else { 0 }
     }
@@ -170,7 +191,9 @@ pub fn lay_out(cuts: [Cut], cloth: Cloth) -> List<Rows> {
       times_placed(plan, index) + count_in(waiting, index) == cut.count
     }
 
-    invariant every group in waiting { is_faithful(group, cuts, cloth) }
+    invariant every group in waiting {
+      is_faithful(group, cuts, cloth) and group.first_width() <= cloth.usable_width
+    }
 
     plan.push(take_rows(edit waiting, cloth.usable_width))
   }
@@ -181,6 +204,7 @@ pub fn lay_out(cuts: [Cut], cloth: Cloth) -> List<Rows> {
 // Fills one row from the front of `waiting`, and takes out the pieces for as many like it as it
 // can.
 fn take_rows(edit waiting: List<Group>, usable_width: Length) -> Rows {
+  proved require every group in waiting { group.first_width() <= usable_width }
   claim is_snug(result, usable_width)
   claim every group in result.groups { is_part_of(group, old waiting) }
   claim every group in waiting { is_part_of(group, old waiting) }
@@ -200,11 +224,22 @@ fn take_rows(edit waiting: List<Group>, usable_width: Length) -> Rows {
   var groups = List<Group>(), rest = List<Group>()
   for index, group in waiting {
     invariant groups.sum(each => across(each, each.count)) == row_width(waiting, per_row[..index])
+    invariant if index > 0 {
+      not groups.is_empty() and along(groups[0]) == along(waiting[0])
+    }
+
+    invariant every each in groups {
+      each.per_stack == 1 or each.per_stack * along(each) <= along(groups[0])
+    }
+
     invariant every cut: Int {
       count * count_in(groups, cut) + count_in(rest, cut) == count_in(waiting[..index], cut)
     }
 
-    if per_row[index] > 0 { groups.push(Group { ..group, count: per_row[index] }) }
+    if per_row[index] > 0 {
+      groups.push(Group { ..group.in_row_of(waiting[0]), count: per_row[index] })
+    }
+
     left = group.count - count * per_row[index]
     if left > 0 { rest.push(Group { ..group, count: left }) }
   }
@@ -219,9 +254,11 @@ fn fill_row(waiting: [Group], usable_width: Length) -> List<Size> {
   claim result.size == waiting.size
   claim every index, group in waiting { result[index] <= group.count }
   claim row_width(waiting, result) <= usable_width
+  claim if waiting.first() is some(first) and first.first_width() <= usable_width { result[0] > 0 }
 
   var per_row = List<Size>(), room: Size = usable_width
-  for group in waiting {
+  for next in waiting {
+    group = next.in_row_of(waiting[0])
     count = group.fitting(room)
     if count > 0 { room -= Group { ..group, count }.width() }
     per_row.push(count)

@@ -87,6 +87,11 @@ test "a whole strip that's too long lies sideways if its depth fits, except on o
   expect lay_out([whole_strips(2, 1101, 80)], one_way(1100)) fails TooWide { cut: 0 }
 }
 
+test "a billion pieces may be in one stack" {
+  plan = lay_out([whole_strips(1, 1_000_000_000, 1), strips(1_000_000_000, 1, 1)], plain(2))
+  expect plan.map(rows => rows.groups.map(group => group.deepest_stack())) == [[1, 1_000_000_000]]
+}
+
 type Few = Int where 1 <= it <= 12
 
 // Takes the pieces one at a time, longest and then widest first, and puts each in the first row

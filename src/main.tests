@@ -412,19 +412,17 @@ test "a band in one piece that's too long to go across lies sideways" {
   expect run_on(one_piece_job, ["--all-rows"]) == 0
   expect Stdout.out == """
     Color  Old estimate  Cutting length     Difference
-    red         0.410 m         1.300 m  0.890 m SHORT
+    red         0.410 m         1.220 m  0.810 m SHORT
 
     1 of 1 order would have run short
     Order  Color  Piece          Cut size  Missing
-    Ana    red    M band    78.0 x 8.0 cm   1 of 2
-           red    XL band  122.0 x 8.0 cm   3 of 3
+    Ana    red    XL band  122.0 x 8.0 cm   3 of 3
 
     Cutting rows in red (110.0 cm usable, any way)
     Rows  Starting at      Each  Pieces in each row  Across x along
     --- the old estimate runs out at 0.410 m ---
        1      0.000 m  122.0 cm  3 x XL band         8.0 x 122.0 cm  sideways
-                                 1 x M band          78.0 x 8.0 cm
-       2      1.220 m    8.0 cm  1 x M band          78.0 x 8.0 cm
+                                 2 x M band          78.0 x 8.0 cm   stacked 2 deep
 
     """
 }
@@ -496,22 +494,19 @@ test "another tier's strips fill the width beside a sideways band" {
   expect run_on(job) == 0
   expect Stdout.out == """
     Color  Old estimate  Cutting length     Difference
-    red         2.010 m         2.890 m  0.880 m SHORT
+    red         2.010 m         2.200 m  0.190 m SHORT
 
-    2 of 2 orders would have run short
+    1 of 2 orders would have run short
     Order  Color  Piece            Cut size  Missing
-    Ana    red    XL frill   83.0 x 23.0 cm   1 of 2
     Bea    red    XL frill  110.0 x 23.0 cm   1 of 2
-           red    XL frill   83.0 x 23.0 cm   2 of 2
 
     Cutting rows in red (110.0 cm usable, any way)
     Rows  Starting at      Each  Pieces in each row  Across x along
        1      0.000 m  128.0 cm  4 x XL band         6.0 x 128.0 cm   sideways
-                                 1 x XL frill        83.0 x 23.0 cm
+                                 4 x XL frill        83.0 x 23.0 cm   stacked 4 deep
      2-4      1.280 m   23.0 cm  1 x XL frill        110.0 x 23.0 cm
     --- the old estimate runs out at 2.010 m ---
        5      1.970 m   23.0 cm  1 x XL frill        110.0 x 23.0 cm
-     6-8      2.200 m   23.0 cm  1 x XL frill        83.0 x 23.0 cm
 
     """
 }
@@ -603,12 +598,7 @@ test "--buy keeps a sideways band off a shelf length that the wash leaves too sh
   expect run_on(job, ["--buy"]) == 0
   expect Stdout.out == """
     Color  From shelf  Whole bolts  Cut length   To buy
-    red       1.250 m  1 x 2.000 m     1.300 m  3.300 m
-
-    Cutting rows in red (110.0 cm usable, any way)
-    Shelf 1: 1.250 m, 1.212 m washed, 0.972 m left
-    Rows  Starting at    Each  Pieces in each row  Across x along
-     1-3      0.000 m  8.0 cm  1 x M band          78.0 x 8.0 cm
+    red       0.000 m  1 x 2.000 m     1.300 m  3.300 m
 
     Cutting rows in red (110.0 cm usable, any way)
     Bolt 1: 2.000 m, 1.940 m washed, 0.720 m left
@@ -619,7 +609,7 @@ test "--buy keeps a sideways band off a shelf length that the wash leaves too sh
     Cut length: 1.300 m, 1.261 m washed, 0.041 m left
     Rows  Starting at      Each  Pieces in each row  Across x along
        1      0.000 m  122.0 cm  2 x XL band         8.0 x 122.0 cm  sideways
-                                 1 x M band          78.0 x 8.0 cm
+                                 4 x M band          78.0 x 8.0 cm   stacked 4 deep
 
     """
 }

@@ -3,8 +3,19 @@
 
 pub type Turn = upright | sideways | head_to_tail(pitch: Int)
 
-// `across` and `along` are as the pieces lie.
-pub data Pieces { count: Int, label: Text, across: Int, along: Int, turn: Turn }
+// `across` and `along` are for one piece as it lies, and `deep` is for the deepest stack.
+pub data Pieces { count: Int, label: Text, across: Int, along: Int, turn: Turn, deep: Int = 1 }
+
+// How many pieces are in each stack, once they're filled in turn.
+pub fn Pieces.stacks(self) -> List<Int> {
+  var stacks = List<Int>(), left = @count
+  while left > 0 {
+    stacks.push(min(left, @deep))
+    left -= @deep
+  }
+
+  stacks
+}
 
 pub data Rows { first: Int, last: Int, start: Int, length: Int, pieces: List<Pieces> }
 
@@ -185,11 +196,19 @@ fn listing(lines: [Text]) -> Listing {
 pub fn pieces(row: [Text]) -> Pieces {
   (count, label) = halves(row[0], " x ")
   (across, along) = dimensions(row[1])
-  turn: Turn = match row[2..] {
-    [] => :upright
-    ["sideways"] => :sideways
-    else => :head_to_tail(millimeters(halves(row[2], "head to tail, every ").1))
+  var notes = row[2..].flat_map(cell => cell.split_text(", ").map(note => copy note)), deep = 1
+  if notes.last() is some(last) and last.starts_with("stacked ") {
+    deep = number(between(last, "stacked ", " deep"))
+    expect 2 <= deep <= number(count)
+    _ = notes.pop()
   }
 
-  Pieces { count: number(count), label, across, along, turn }
+  turn: Turn = match notes {
+    [] => :upright
+    ["sideways"] => :sideways
+    ["head to tail", pitch] => :head_to_tail(millimeters(halves(pitch, "every ").1))
+    else => panic("{notes} doesn't say how pieces lie")
+  }
+
+  Pieces { count: number(count), label, across, along, turn, deep }
 }

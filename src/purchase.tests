@@ -132,7 +132,7 @@ test "rows stay within the selvages, and nothing is turned on one-way fabric" (c
       for group in rows.groups {
         expect group.facing == :upright or not fabric.one_way
         piece = group.piece
-        for nth in 0..group.count {
+        for nth in 0..group.count by group.per_stack {
           across += match (group.facing, piece.shape) {
             (:sideways, _) => piece.length
             (:head_to_tail, :segment(pitch)) if nth > 0 => pitch

@@ -104,17 +104,19 @@ fn group_cells(group: Group, cuts: [Cut]) -> List<Text> {
   cells
 }
 
-// The size of a group's pieces as they lie, and how they're turned.
+// The size of one of a group's pieces as it lies, and how they're turned and stacked.
 fn placement(group: Group) -> List<Text> {
-  piece = group.piece
-  match group.facing {
-    :sideways => [units.dimensions(piece.length, piece.width), "sideways"]
-    :head_to_tail if group.count > 1 => [
-      units.dimensions(piece.width, piece.length),
+  size = units.dimensions(group.first_width(), group.length())
+  var notes: List<Text> = match group.facing {
+    :sideways => ["sideways"]
+    :head_to_tail if group.stack_count() > 1 => [
       "head to tail, every {in_centimeters(group.pitch())}",
     ]
-    :head_to_tail | :upright => [units.dimensions(piece.width, piece.length)]
+    :head_to_tail | :upright => []
   }
+
+  if group.deepest_stack() > 1 { notes.push("stacked {group.deepest_stack()} deep") }
+  if notes.is_empty() { [size] } else { [size, notes.join(", ")] }
 }
 
 fn short_orders(orders: [Text], purchases: [Purchase]) -> Text {

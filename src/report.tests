@@ -164,7 +164,8 @@ test "each tier of each size has a label of its own" (
   expect Set.of(as_seen).size == sizes.size * tiers.size
 }
 
-test "a group of any size is printed as it lies" (piece: Piece, count: Count) {
+test "a group of any size is printed as it lies" (piece: Piece, count: Count, stack: Count) {
+  per_stack: Count = each(1, stack, count)
   cut = Cut { size: "M", tier: "flare", tier_index: 0, piece, per_skirt: 1, count, shares: [] }
   upright = Pieces {
     count,
@@ -172,6 +173,7 @@ test "a group of any size is printed as it lies" (piece: Piece, count: Count) {
     across: piece.width,
     along: piece.length,
     turn: :upright,
+    deep: min(count, per_stack),
   }
 
   facing: Facing = match piece.shape {
@@ -180,7 +182,7 @@ test "a group of any size is printed as it lies" (piece: Piece, count: Count) {
     :segment(_) => each(Facing.all)
   }
 
-  line = page.pieces(group_cells(Group { cut: 0, piece, facing, count }, [cut]))
+  line = page.pieces(group_cells(Group { cut: 0, piece, facing, count, per_stack }, [cut]))
   expect line == match (facing, piece.shape) {
     (:sideways, _) => Pieces {
       ..upright,
@@ -188,7 +190,7 @@ test "a group of any size is printed as it lies" (piece: Piece, count: Count) {
       along: piece.width,
       turn: :sideways,
     }
-    (:head_to_tail, :segment(pitch)) if count > 1 => Pieces {
+    (:head_to_tail, :segment(pitch)) if count > per_stack => Pieces {
       ..upright,
       turn: :head_to_tail(pitch),
     }
@@ -246,8 +248,11 @@ fn cut_from(cloth: Int, listing: Listing, needed: Map<Pattern, Int>) -> Map<Patt
   for rows in listing.rows {
     for _ in rows.first..=rows.last {
       for pieces in rows.pieces {
-        if start + pieces.along <= cloth {
-          cut.get_or_insert(pattern_of(pieces, needed), 0) += pieces.count
+        pattern = pattern_of(pieces, needed)
+        for stack in pieces.stacks() {
+          for nth in 1..=stack {
+            if start + nth * pieces.along <= cloth { cut.increment(pattern) }
+          }
         }
       }
 
@@ -285,7 +290,7 @@ test "the printed length and rows give every piece exactly once" (choice: JobCho
   }
 }
 
-test "the printed rows fit the fabric, and only turn what may be turned" (choice: JobChoice) {
+test "the printed rows fit the fabric, and only turn or stack what they may" (choice: JobChoice) {
   job = choice.job()
   report = printed(job, none) else return
   for color, listing in report.listings {
@@ -293,15 +298,22 @@ test "the printed rows fit the fabric, and only turn what may be turned" (choice
     needed = all_needed(job, color)
     expect listing.heading.ends_with(", one way)") == fabric.one_way
     for rows in listing.rows {
+      first = rows.pieces[0]
+      may_stack = first.turn is :sideways and pattern_of(first, needed).one_piece
       var across = 0
       for pieces in rows.pieces {
+        expect pieces.deep
+          == if may_stack { min(pieces.count, rows.length / pieces.along) } else { 1 }
+        expect pieces.deep * pieces.along <= rows.length
+
+        stacks = pieces.stacks().size
         pattern = pattern_of(pieces, needed)
         expect pieces.turn == :upright or model.may_lie_sideways(pattern, fabric)
         if pieces.turn is :head_to_tail(pitch) {
-          expect pitch == pattern.pitch
-          across += pieces.across + (pieces.count - 1) * pitch
+          expect pitch == pattern.pitch and stacks > 1
+          across += pieces.across + (stacks - 1) * pitch
         } else {
-          across += pieces.count * pieces.across
+          across += stacks * pieces.across
         }
       }
 

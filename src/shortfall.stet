@@ -2,21 +2,19 @@
 part proofs/shortfall
 
 import ./cutting_list { Cut }
-import ./layout { Group, Rows, along, cloth_taken, count_in, is_trimmed, times_placed }
+import ./layout {
+  Group, Rows, along, cloth_taken, count_in, holds_its_stacks, is_trimmed, times_placed,
+}
 import ./units { Count, Length }
 
-// Says how many of these rows have `needed` of cloth from their own start, when there's
-// `cloth_left` from the start of the first. That's negative if it ran out earlier.
-fn rows_reached(rows: Rows, needed: Length, cloth_left: Int) -> Size {
-  claim result <= rows.count
-  claim result == range_list(0, rows.count).count(nth => nth * rows.length + needed <= cloth_left)
-  claim if result > 0 { (result - 1) * rows.length + needed <= cloth_left }
-  claim if result < rows.count { result * rows.length + needed > cloth_left }
+// Says how many of `count` rows or pieces, laid end to end, end within the `cloth_left` from the
+// start of the first. That's negative if it ran out earlier.
+fn whole_within(count: Count, length: Length, cloth_left: Int) -> Size {
+  claim result <= count
+  claim if result > 0 { result * length <= cloth_left }
+  claim if result < count { (result + 1) * length > cloth_left }
 
-  if cloth_left < needed { return 0 }
-  reached = min(rows.count, 1 + (cloth_left - needed) / rows.length)
-  proof counts_rows_reached(rows.count, reached, rows.length, needed, cloth_left)
-  reached
+  if cloth_left < 0 { 0 } else { min(count, cloth_left / length) }
 }
 
 // `covered` are the rows that end within the cloth, and `beyond` are the rest.
@@ -55,7 +53,7 @@ pub fn split(plan: [Rows], bought: Size) -> Split {
       times_placed(covered, cut) + times_placed(beyond, cut) == times_placed(plan[..index], cut)
     }
 
-    whole = rows_reached(rows, rows.length, cloth_left)
+    whole = whole_within(rows.count, rows.length, cloth_left)
     if whole > 0 { covered.push(Rows { ..rows, count: whole }) }
     if whole < rows.count { beyond.push(Rows { ..rows, count: rows.count - whole }) }
     cloth_left -= rows.count * rows.length
@@ -68,14 +66,20 @@ pub fn split(plan: [Rows], bought: Size) -> Split {
 // cutting list.
 pub data Loss { order: Text, cut: Size, missing: Count, needs: Count }
 
-// In how many of these rows a group's pieces, as they lie, end within `cloth_left`.
-spec fn times_within(rows: Rows, group: Group, cloth_left: Int) -> Int {
-  range_list(0, rows.count).count(nth => nth * rows.length + along(group) <= cloth_left)
+// How many of a group's first `count` pieces end within `cloth_left` of their row's start. Each
+// stack is filled before the next is begun.
+spec fn within_row(group: Group, count: Int, cloth_left: Int) -> Int {
+  range_list(0, count).count(nth => (nth % group.per_stack + 1) * along(group) <= cloth_left)
+}
+
+// The same for all of its pieces, in `count` rows of this length.
+spec fn within_rows(group: Group, count: Int, length: Int, cloth_left: Int) -> Int {
+  range_list(0, count).sum(nth => within_row(group, group.count, cloth_left - nth * length))
 }
 
 spec fn pieces_from(rows: Rows, groups: [Group], cut: Int, cloth_left: Int) -> Int {
   groups.sum(group => {
-    if group.cut == cut { group.count * times_within(rows, group, cloth_left) } else { 0 }
+    if group.cut == cut { within_rows(group, rows.count, rows.length, cloth_left) } else { 0 }
   })
 }
 
@@ -152,6 +156,7 @@ pub spec fn are_the_losses(found: [Loss], cuts: [Cut], plan: [Rows], bought: Int
 
 // Earlier orders get their pieces first, so the last ones bear the loss.
 pub fn losses(cuts: [Cut], plan: [Rows], bought: Size) -> List<Loss> {
+  proved require every rows in plan { holds_its_stacks(rows) }
   claim are_the_losses(result, cuts, plan, bought)
 
   // Nobody is told that their skirts are safe when the cloth is short, or alarmed when it isn't.
@@ -188,8 +193,9 @@ pub fn losses(cuts: [Cut], plan: [Rows], bought: Size) -> List<Loss> {
 }
 
 // How many whole pieces the cloth gives, for each position in the cutting list. In the row where it
-// runs out, the shorter pieces may still fit.
+// runs out, the shorter pieces may still fit, and so may the first few of a stack.
 fn pieces_cut(cut_count: Size, plan: [Rows], bought: Size) -> List<Int> {
+  proved require every rows in plan { holds_its_stacks(rows) }
   claim result.size == cut_count
   claim every cut, pieces in result { pieces == pieces_within(plan, cut, bought) }
 
@@ -204,11 +210,27 @@ fn pieces_cut(cut_count: Size, plan: [Rows], bought: Size) -> List<Int> {
             + pieces_from(rows, rows.groups[..at], cut, cloth_left)
       }
 
-      pieces[group.cut] += group.count * rows_reached(rows, group.length(), cloth_left)
+      pieces[group.cut] += pieces_reached(rows, group, cloth_left)
     }
 
     cloth_left -= rows.count * rows.length
   }
 
   pieces
+}
+
+// How many of a group's pieces, in all of these rows, end within `cloth_left`.
+fn pieces_reached(rows: Rows, group: Group, cloth_left: Int) -> Int {
+  proved require group.per_stack * along(group) <= rows.length
+  claim result == within_rows(group, rows.count, rows.length, cloth_left)
+
+  whole = whole_within(rows.count, rows.length, cloth_left)
+  proof counts_rows(group, rows.count, whole, rows.length, cloth_left)
+  if whole == rows.count { return whole * group.count }
+
+  // In the next row, the cloth reaches this many pieces up each stack.
+  deep = whole_within(group.per_stack, group.length(), cloth_left - whole * rows.length)
+  proof counts_stacks(group, group.count, deep, cloth_left - whole * rows.length)
+  full_stacks = group.count / group.per_stack
+  whole * group.count + full_stacks * deep + min(group.count % group.per_stack, deep)
 }

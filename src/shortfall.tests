@@ -93,3 +93,23 @@ test "a sideways segment needs its width along the cloth" {
       == [Loss { order: "Ana", cut: 0, missing: 2, needs: 2 }]
   }
 }
+
+test "the losses from stacks are the pieces whose own ends are past the cloth" {
+  (count, per_stack) = (Count(each(1..=7)), Count(each(1..=3)))
+  pieces = 2 * count
+  cut = Cut { ..sample_cuts()[1], count: pieces, shares: [Share { order: "Ana", pieces }] }
+  plan = [Rows { count: 2, length: 350, groups: [Group { ..one_strip(0, 100), count, per_stack }] }]
+  var ends = List<Int>()
+  for start in [0, 350] {
+    var end = start
+    for _ in 0..count {
+      if end == start + 100 * per_stack { end = start }
+      end += 100
+      ends.push(end)
+    }
+  }
+
+  for bought in 0..=700 {
+    expect losses([cut], plan, bought).sum(loss => loss.missing) == ends.count(end => end > bought)
+  }
+}

@@ -146,3 +146,17 @@ sed 's/"fullness": 1/&, "one_piece": true/; s/"waist_cm": 100/"waist_cm": 120/; 
   billion.json > billion_bands.json
 timeout 10 "$PROGRAM" --buy billion_bands.json > list
 grep -q '^red .* 499999999 x 2.000 m  *1.220 m  999999999.220 m$' list
+
+# A billion pieces are stacked beside one sideways band, and those past the old estimate are counted.
+cat > stacks.json <<'END'
+{
+  "design": {"seam_cm": 0, "hem_cm": 0, "tiers": [{"name": "band", "shape": "ruffle", "fullness": 1, "one_piece": true}]},
+  "sizes": {"XL": {"waist_cm": 100000000, "depths_cm": [0.1]}, "S": {"waist_cm": 50, "depths_cm": [0.1]}},
+  "fabrics": {"red": {"width_cm": 110, "selvage_cm": 0, "one_way": false}},
+  "orders": {"Ana": {"colors": ["red"], "skirts": {"XL": 1, "S": 1000000000}}}
+}
+END
+timeout 10 "$PROGRAM" stacks.json > report
+grep -q '^red  *501000.000 m  *1000000.000 m  *499000.000 m SHORT$' report
+grep -q ' S band .* 499000000 of 1000000000$' report
+grep -q ' 1000000000 x S band .* stacked 1000000000 deep$' report

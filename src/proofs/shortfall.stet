@@ -1,14 +1,35 @@
 part of shortfall
 
-// If `reached` is where the rows stop having `needed` of cloth, then that's how many have it.
-proof fn counts_rows_reached(count: Int, reached: Int, length: Int, needed: Int, cloth_left: Int) {
-  require 0 <= reached <= count and length > 0
-  require reached == 0 or (reached - 1) * length + needed <= cloth_left
-  require reached == count or reached * length + needed > cloth_left
-  claim range_list(0, count).count(nth => nth * length + needed <= cloth_left) == reached
+// If the cloth reaches `deep` pieces up each stack, then the full stacks give that many each, and
+// the last gives no more than it has.
+proof fn counts_stacks(group: Group, count: Int, deep: Int, cloth_left: Int) {
+  require count >= 0 and 0 <= deep <= group.per_stack
+  require deep == 0 or deep * along(group) <= cloth_left
+  require deep == group.per_stack or (deep + 1) * along(group) > cloth_left
+  claim within_row(group, count, cloth_left)
+    == count / group.per_stack * deep + min(count % group.per_stack, deep)
+
+  if count > 0 { counts_stacks(group, count - 1, deep, cloth_left) }
+}
+
+// If the cloth holds `whole` rows, then those give all their pieces, the next may give some, and
+// the rest give none.
+proof fn counts_rows(group: Group, count: Int, whole: Int, length: Int, cloth_left: Int) {
+  require 0 <= whole <= count and group.per_stack * along(group) <= length
+  require whole == 0 or whole * length <= cloth_left
+  require whole == count or (whole + 1) * length > cloth_left
+  claim within_rows(group, count, length, cloth_left)
+    == whole * group.count
+      + if whole < count { within_row(group, group.count, cloth_left - whole * length) } else { 0 }
 
   if count > 0 {
-    counts_rows_reached(count - 1, min(reached, count - 1), length, needed, cloth_left)
+    last = count - 1
+    counts_rows(group, last, min(whole, last), length, cloth_left)
+    if last < whole {
+      counts_stacks(group, group.count, group.per_stack, cloth_left - last * length)
+    } else if last > whole {
+      counts_stacks(group, group.count, 0, cloth_left - last * length)
+    }
   }
 }
 
@@ -27,7 +48,7 @@ proof fn cloth_gives_all_or_less(plan: [Rows], cut: Int, bought: Int) {
 }
 
 proof fn rows_give_all_or_less(rows: Rows, groups: [Group], cut: Int, cloth_left: Int) {
-  require every group in groups { along(group) <= rows.length }
+  require every group in groups { group.per_stack * along(group) <= rows.length }
   claim pieces_from(rows, groups, cut, cloth_left) <= rows.count * count_in(groups, cut)
   claim if rows.count * rows.length <= cloth_left {
     pieces_from(rows, groups, cut, cloth_left) == rows.count * count_in(groups, cut)
@@ -40,13 +61,24 @@ proof fn rows_give_all_or_less(rows: Rows, groups: [Group], cut: Int, cloth_left
 
   if groups.last() is some(group) {
     rows_give_all_or_less(rows, groups[..groups.size - 1], cut, cloth_left)
-    reached = times_within(rows, group, cloth_left)
-    prove reached <= rows.count
-    if rows.count * rows.length <= cloth_left {
-      counts_rows_reached(rows.count, rows.count, rows.length, along(group), cloth_left)
-    } else if along(group) == rows.length {
-      prove reached < rows.count
-    }
+    group_gives_all_or_less(rows, group, cloth_left)
+  }
+}
+
+proof fn group_gives_all_or_less(rows: Rows, group: Group, cloth_left: Int) {
+  require group.per_stack * along(group) <= rows.length
+
+  spec reached = within_rows(group, rows.count, rows.length, cloth_left)
+  claim reached <= rows.count * group.count
+  claim if rows.count * rows.length <= cloth_left { reached == rows.count * group.count }
+  claim if rows.count * rows.length > cloth_left and along(group) == rows.length {
+    reached < rows.count * group.count
+  }
+
+  whole = (cloth_left / rows.length).clamp(0, rows.count)
+  counts_rows(group, rows.count, whole, rows.length, cloth_left)
+  if whole < rows.count and along(group) == rows.length {
+    counts_stacks(group, group.count, 0, cloth_left - whole * rows.length)
   }
 }
 
