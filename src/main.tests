@@ -3,6 +3,7 @@ import json
 import sim
 import system { FakeDisk, FakeEnv, FakeLog, FakeStdout }
 import ./old_estimate { OldEstimator }
+import ./page
 import ./samples {
   banded_job, fabric, one_piece_job, one_piece_job_with, order, small_job, small_job_with,
 }
@@ -84,6 +85,61 @@ test "turned pieces are shown as they lie" {
   expect Stdout.out.contains("2 x M flare         45.7 x 75.2 cm  sideways\n")
   expect run_on(small_job_with("true", "false").replace("140", "140.7")) == 0
   expect Stdout.out.contains("2 x M flare         75.2 x 45.7 cm  head to tail, every 61.5 cm\n")
+}
+
+// In rows of their own, the M flares would take less cloth sideways. Upright, they share with the
+// S.
+test "segments aren't turned if the color's rows are shorter with them upright" {
+  job = """
+    \{
+      "design": \{"seam_cm": 1, "hem_cm": 2, "tiers": [
+        \{"name": "band", "shape": "ruffle", "fullness": 1.05},
+        \{"name": "flare", "shape": "circle", "degrees": 720, "segments": 6},
+        \{"name": "flounce", "shape": "ruffle", "fullness": 1.5},
+        \{"name": "frill", "shape": "ruffle", "fullness": 1.25}
+      ]},
+      "sizes": \{
+        "S": \{"waist_cm": 64, "depths_cm": [4, 31, 13, 25]},
+        "M": \{"waist_cm": 76, "depths_cm": [4, 33, 15, 27]}
+      },
+      "fabrics": \{"red": \{"width_cm": 140, "selvage_cm": 1, "one_way": false}},
+      "orders": \{"Ana": \{"colors": ["red", "red", "red", "red"], "skirts": \{"S": 29, "M": 24}}}
+    }
+    """
+  expect run_on(job, ["--buy"]) == 0
+  expect Stdout.out == """
+    Color  From shelf  Whole bolts  Cut length     To buy
+    red       0.000 m         none   210.289 m  210.289 m
+
+    Cutting rows in red (138.0 cm usable, any way)
+    Cut length: 210.289 m, 210.289 m washed, 0.000 m left
+       Rows  Starting at     Each  Pieces in each row  Across x along
+      1-144      0.000 m  38.6 cm  1 x M flare         70.9 x 38.6 cm
+                                   1 x S flare         65.7 x 36.1 cm
+    145-159     55.584 m  36.1 cm  2 x S flare         65.7 x 36.1 cm
+    160-303     60.999 m  30.0 cm  1 x M frill         138.0 x 30.0 cm
+    304-317    104.199 m  30.0 cm  1 x M frill         113.3 x 30.0 cm
+                                   2 x S flounce       12.0 x 15.0 cm
+        318    108.399 m  30.0 cm  1 x M frill         113.3 x 30.0 cm
+                                   1 x S flounce       12.0 x 15.0 cm
+    319-327    108.699 m  30.0 cm  1 x M frill         113.3 x 30.0 cm
+    328-501    111.399 m  28.0 cm  1 x S frill         138.0 x 28.0 cm
+    502-510    160.119 m  28.0 cm  3 x S frill         42.5 x 28.0 cm
+        511    162.639 m  28.0 cm  2 x S frill         42.5 x 28.0 cm
+    512-631    162.919 m  17.0 cm  1 x M flounce       138.0 x 17.0 cm
+    632-643    183.319 m  17.0 cm  2 x M flounce       63.8 x 17.0 cm
+    644-759    185.359 m  15.0 cm  1 x S flounce       138.0 x 15.0 cm
+    760-788    202.759 m  15.0 cm  1 x S flounce       133.2 x 15.0 cm
+    789-812    207.109 m   6.0 cm  1 x M band          81.8 x 6.0 cm
+    813-841    208.549 m   6.0 cm  1 x S band          69.2 x 6.0 cm
+
+    """
+
+  for one_way in ["false", "true"] {
+    Stdout.out.clear()
+    expect run_on(job.replace("false", one_way)) == 0
+    expect page.read(Stdout.out.utf8_lossy()).colors[0].length == 210_289
+  }
 }
 
 test "a name can't send control codes to the terminal" {
