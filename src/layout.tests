@@ -250,3 +250,13 @@ test "no piece waits for a later row if an earlier one has room for it" (choices
   expect each_row(plan) == expected.map(row => row.places.flat_map(stack => copy stack))
   expect total_length(plan) == expected.sum(row => row.length)
 }
+
+test "cloth that may be turned never takes more than one-way cloth" (choices: [CutChoice?; 5]) {
+  usable_width = each(5, 8, 11)
+  cuts = cuts_from(choices, usable_width).filter(cut => cut.piece.width <= usable_width)
+  lengths = [plain(usable_width), one_way(usable_width)].map(cloth => {
+    lay_out(cuts, cloth).sum(rows => rows.count * rows.length)
+  })
+
+  expect lengths[0] <= lengths[1]
+}

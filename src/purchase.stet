@@ -105,6 +105,15 @@ pub fn plan_color(job: Workshop, color: Str, fabric: Fabric) -> Plan {
   Plan { color, cloth, cuts, rows, length }
 }
 
+// Nobody needs more cloth because their fabric may be turned.
+pub proof fn turning_never_costs_cloth(job: Workshop, color: Str, fabric: Fabric) {
+  spec any_way = Fabric { ..fabric, one_way: false }
+  spec one_way = Fabric { ..fabric, one_way: true }
+  claim if plan_color(job, color, any_way) succeeds and plan_color(job, color, one_way) succeeds {
+    plan_color(job, color, any_way).length <= plan_color(job, color, one_way).length
+  }
+}
+
 // What could be changed, when a piece doesn't fit across the cloth in any way that it may face.
 fn remedy(piece: Piece, cloth: Cloth) -> Text {
   if piece.shape is not :whole_strip { return "use more segments or wider fabric" }
