@@ -18,6 +18,8 @@
    holds once washed.
 8. Every bought length has a row on it, and a cut length one step shorter wouldn't hold its rows.
 9. A `one_piece` tier is exactly one strip in every skirt.
+10. Where both can be cut, a fabric that may be turned never has a longer cutting length than the same
+    fabric marked one-way.
 
 ## Other rules
 - Without `--buy`, each color is one unbroken length of one fabric, which doesn't shrink and isn't
@@ -53,6 +55,9 @@
   apart from a `one_piece` strip that's too long to go across.
 - The segments of one size and tier in one color are all laid one way: upright, head to tail or
   sideways, whichever would take the least cloth in rows of their own. A tie leaves them upright.
+- The color's rows are then compared with those that have every segment upright, apart from any that
+  are too wide for that. If those have a shorter cutting length, both the report and `--buy` use
+  them. A tie keeps the turned rows. Bolts, the shelf and shrinkage play no part in the choice.
 - A segment that doesn't fit the fabric refuses the whole job. It's never split into more segments.
 - In the row where the old estimate runs out, a piece whose own end is within the cloth isn't
   missing, even if the rest of its stack is.

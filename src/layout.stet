@@ -171,31 +171,94 @@ pub fn lay_out(cuts: [Cut], cloth: Cloth) -> List<Rows> {
     }
   }
 
-  var waiting = List<Group>()
-  for index, cut in cuts {
-    invariant every group in waiting {
-      is_faithful(group, cuts, cloth) and group.first_width() <= cloth.usable_width
-    }
-
-    invariant every at in 0..cuts.size {
-      count_in(waiting, at) == if at < index { cuts[at].count } else { 0 }
-    }
-
-    waiting.push(face(index, cut, cloth) else fail TooWide { cut: index })
+  // Leave to turn pieces never costs cloth, since the upright rows are all that one-way fabric has.
+  claim if succeeds {
+    upright = fill_rows(face_upright(cuts, cloth.usable_width), cloth.usable_width)
+    cloth_taken(result) <= cloth_taken(upright) and if cloth.is_one_way { result == upright }
   }
 
-  waiting.sort_by(group => (-group.length(), -group.first_width()))
+  turned = face_thriftily(cuts, cloth)
+  upright = face_upright(cuts, cloth.usable_width)
+  prove every group in upright { is_faithful(group, cuts, cloth) }
+  upright_plan = fill_rows(upright, cloth.usable_width)
+  if turned == upright { return upright_plan }
+
+  // Turning may save cloth in a segment's own rows, but lose more by crowding out other pieces.
+  turned_plan = fill_rows(turned, cloth.usable_width)
+  if exact_length(upright_plan) < exact_length(turned_plan) { upright_plan } else { turned_plan }
+}
+
+// The groups have all the pieces for the first `cut_count` positions in the list, and no others.
+spec fn has_pieces_for(groups: [Group], cuts: [Cut], cut_count: Int) -> Bool {
+  every at in 0..cuts.size {
+    count_in(groups, at) == if at < cut_count { cuts[at].count } else { 0 }
+  }
+}
+
+fn face_thriftily(cuts: [Cut], cloth: Cloth) -> List<Group> {
+  claim succeeds == every cut in cuts { can_fit(cut.piece, cloth) }
+  claim if succeeds {
+    has_pieces_for(result, cuts, cuts.size)
+      and every group in result { is_faithful(group, cuts, cloth) }
+  }
+
+  claim if succeeds and cloth.is_one_way { result == face_upright(cuts, cloth.usable_width) }
+
+  var groups = List<Group>()
+  for index, cut in cuts {
+    invariant has_pieces_for(groups, cuts, index)
+    invariant every group in groups { is_faithful(group, cuts, cloth) }
+    invariant if cloth.is_one_way { groups == face_upright(cuts, cloth.usable_width)[..index] }
+
+    groups.push(face(index, cut, cloth) else fail TooWide { cut: index })
+  }
+
+  groups
+}
+
+// Faces every piece upright, apart from those that are too wide for that.
+fn face_upright(cuts: [Cut], usable_width: Length) -> List<Group> {
+  claim has_pieces_for(result, cuts, cuts.size)
+  claim result.size == cuts.size and every index, cut in cuts {
+    result[index] == Group {
+      cut: index,
+      piece: cut.piece,
+      count: cut.count,
+      facing: if cut.piece.width <= usable_width { :upright } else { :sideways },
+    }
+  }
+
+  var groups = List<Group>()
+  for index, cut in cuts {
+    invariant has_pieces_for(groups, cuts, index)
+
+    facing: Facing = if cut.piece.width <= usable_width { :upright } else { :sideways }
+    groups.push(Group { cut: index, piece: cut.piece, facing, count: cut.count })
+  }
+
+  groups
+}
+
+fn fill_rows(groups: [Group], usable_width: Length) -> List<Rows> {
+  require every group in groups { group.first_width() <= usable_width }
+  claim every cut: Int { times_placed(result, cut) == count_in(groups, cut) }
+  claim every rows in result { is_snug(rows, usable_width) }
+  claim every rows in result {
+    every group in rows.groups { is_part_of(group, groups) }
+  }
+
+  var waiting = groups.sorted_by(group => (-group.length(), -group.first_width()))
   var plan = List<Rows>()
   while not waiting.is_empty() {
-    invariant every index, cut in cuts {
-      times_placed(plan, index) + count_in(waiting, index) == cut.count
+    invariant every cut: Int {
+      times_placed(plan, cut) + count_in(waiting, cut) == count_in(groups, cut)
     }
 
     invariant every group in waiting {
-      is_faithful(group, cuts, cloth) and group.first_width() <= cloth.usable_width
+      is_part_of(group, groups) and group.first_width() <= usable_width
     }
 
-    plan.push(take_rows(edit waiting, cloth.usable_width))
+    plan.push(take_rows(edit waiting, usable_width))
   }
 
   plan
@@ -274,4 +337,11 @@ pub fn total_length(plan: [Rows]) -> Total? {
   var total: Total = 0
   for rows in plan { total = try Total.of(total + rows.count * rows.length) }
   total
+}
+
+// The same, for comparing plans that may be too long to count.
+fn exact_length(plan: [Rows]) -> i128 {
+  claim result == cloth_taken(plan)
+
+  plan.sum(rows => i128(rows.count * rows.length))
 }

@@ -171,6 +171,18 @@ test "of two pieces that are equally long as they lie, the wider goes first" {
   expect each_row(plan) == [[1, 0]]
 }
 
+// Alone, eight segments take 7 sideways and 8 upright. But only upright is there room for the
+// strips.
+test "segments go back upright if that's shorter, but not on a tie or if they're too wide" {
+  narrow = segments(8, 7, 1, 7)
+  expect facings(lay_out([narrow, strips(4, 4, 1)], plain(11))).all(facing => facing is :upright)
+  expect facings(lay_out([narrow, strips(2, 4, 1)], plain(11))) == [:sideways, :upright]
+
+  plan = lay_out([narrow, strips(4, 4, 1), segments(1, 12, 11, 12)], plain(11))
+  expect facings(plan) == [:sideways, :upright, :upright, :upright]
+  expect total_length(plan) == 12 + 8
+}
+
 // The rest of this file lays small, crowded cases of every kind of piece one piece at a time.
 
 type Kind = strip | whole_strip | segment
@@ -244,11 +256,24 @@ fn one_by_one(cuts: [Cut], facing: [Facing], usable_width: Int) -> List<SlowRow>
 test "no piece waits for a later row if an earlier one has room for it" (choices: [CutChoice?; 5]) {
   usable_width = each(5, 8, 11)
   cuts = cuts_from(choices, usable_width)
-  facing = cuts.filter_map(cut => thriftiest(cut, usable_width))
-  expected = one_by_one(cuts, facing, usable_width)
+  var facing = cuts.filter_map(cut => thriftiest(cut, usable_width))
+  turned = one_by_one(cuts, facing, usable_width)
+  for index, cut in cuts {
+    if cut.piece.shape is :segment(_) and cut.piece.width <= usable_width {
+      facing[index] = :upright
+    }
+  }
+
+  upright = one_by_one(cuts, facing, usable_width)
+  is_shorter = upright.sum(row => row.length) < turned.sum(row => row.length)
+  expected = if is_shorter { upright } else { turned }
   plan = lay_out(cuts, plain(usable_width))
   expect each_row(plan) == expected.map(row => row.places.flat_map(stack => copy stack))
   expect total_length(plan) == expected.sum(row => row.length)
+  for group in plan.flat_map(rows => copy rows.groups) {
+    expect group.facing
+      == if is_shorter { facing[group.cut] } else { thriftiest(cuts[group.cut], usable_width) }
+  }
 }
 
 test "cloth that may be turned never takes more than one-way cloth" (choices: [CutChoice?; 5]) {
