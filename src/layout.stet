@@ -53,16 +53,16 @@ fn Group.in_row_of(self, first: Group) -> Group {
 }
 
 // How many of the group's pieces fit in `room` across the fabric.
-fn Group.fitting(self, room: Size) -> Size {
-  if @first_width() > room { return 0 }
+fn Group.fitting(self, room: Size) -> Count {
+  require @first_width() <= room
+
   min(@count, @per_stack * (1 + (room - @first_width()) / @pitch()))
 }
 
 // These restate the measurements for the claims, apart from the code that fills the rows.
-spec fn across(group: Group, count: Int) -> Int {
+spec fn across(group: Group) -> Int {
   piece = group.piece
-  stacks = (count + group.per_stack - 1) / group.per_stack
-  if count == 0 { return 0 }
+  stacks = (group.count + group.per_stack - 1) / group.per_stack
   if group.facing is :sideways { return stacks * piece.length }
   if group.facing is :head_to_tail and piece.shape is :segment(pitch) {
     return (stacks - 1) * pitch + piece.width
@@ -104,17 +104,23 @@ pub spec fn times_placed(plan: [Rows], cut: Int) -> Int {
   plan.sum(rows => rows.count * count_in(rows.groups, cut))
 }
 
-spec fn is_part_of(part: Group, groups: [Group]) -> Bool {
-  any whole in groups {
-    whole.cut == part.cut and whole.piece == part.piece and whole.facing == part.facing
-  }
+spec fn is_alike(part: Group, whole: Group) -> Bool {
+  whole.cut == part.cut and whole.piece == part.piece and whole.facing == part.facing
 }
 
-// The width of a row that has `per_row` pieces from each of the groups.
-spec fn row_width(groups: [Group], per_row: [Size]) -> Int {
-  last = per_row.size - 1
-  if last < 0 or last >= groups.size { return 0 }
-  row_width(groups, per_row[..last]) + across(groups[last].in_row_of(groups[0]), per_row[last])
+spec fn is_part_of(part: Group, groups: [Group]) -> Bool {
+  any whole in groups { is_alike(part, whole) }
+}
+
+// Each group is from a later position in `waiting` than the last, which has enough for `row_count`
+// rows.
+spec fn are_drawn_from(groups: [Group], row_count: Int, sources: [Size], waiting: [Group]) -> Bool {
+  sources.size == groups.size and every nth, group in groups {
+    sources[nth] < waiting.size
+      and (every earlier in 0..nth { sources[earlier] < sources[nth] })
+      and is_alike(group, waiting[sources[nth]])
+      and row_count * group.count <= waiting[sources[nth]].count
+  }
 }
 
 pub spec fn cloth_taken(plan: [Rows]) -> Int { plan.sum(rows => rows.count * rows.length) }
@@ -130,7 +136,7 @@ pub spec fn is_trimmed(rows: Rows) -> Bool {
 }
 
 pub spec fn is_snug(rows: Rows, usable_width: Int) -> Bool {
-  rows.groups.sum(group => across(group, group.count)) <= usable_width and is_trimmed(rows)
+  rows.groups.sum(group => across(group)) <= usable_width and is_trimmed(rows)
 }
 
 // The ways that a piece may face, besides upright.
@@ -276,17 +282,38 @@ fn take_rows(edit waiting: List<Group>, usable_width: Length) -> Rows {
       == count_in(old waiting, cut)
   }
 
-  per_row = fill_row(waiting, usable_width)
-  var count: Count = units.largest
-  for index, group in waiting {
-    invariant every at in 0..index { count * per_row[at] <= waiting[at].count }
+  // With many sizes, a row takes from very few of the groups, so the rest are left where they are.
+  (rows, sources) = fill_row(waiting, usable_width)
+  for nth, group in reverse rows.groups {
+    invariant every each in waiting { is_part_of(each, old waiting) }
+    invariant every at in 0..nth {
+      sources[at] < waiting.size and waiting[sources[at]] == (old waiting)[sources[at]]
+    }
 
-    if per_row[index] > 0 { count = min(count, group.count / per_row[index]) }
+    invariant every cut: Int {
+      rows.count * count_in(rows.groups[nth..], cut) + count_in(waiting, cut)
+        == count_in(old waiting, cut)
+    }
+
+    source = sources[nth]
+    left = waiting[source].count - rows.count * group.count
+    if left > 0 { waiting[source].count = left } else { _ = waiting.remove(source) }
   }
 
-  var groups = List<Group>(), rest = List<Group>()
-  for index, group in waiting {
-    invariant groups.sum(each => across(each, each.count)) == row_width(waiting, per_row[..index])
+  rows
+}
+
+// Returns the next alike rows, and the position in `waiting` that each of their groups is from.
+fn fill_row(waiting: [Group], usable_width: Length) -> (Rows, List<Size>) {
+  proved require every group in waiting { group.first_width() <= usable_width }
+  claim is_snug(result.0, usable_width)
+  claim are_drawn_from(result.0.groups, result.0.count, result.1, waiting)
+
+  var groups = List<Group>(), sources = List<Size>()
+  var count: Count = units.largest, room: Size = usable_width
+  for index, whole in waiting {
+    invariant room == usable_width - groups.sum(each => across(each))
+    invariant are_drawn_from(groups, count, sources, waiting) and every at in sources { at < index }
     invariant if index > 0 {
       not groups.is_empty() and along(groups[0]) == along(waiting[0])
     }
@@ -295,39 +322,17 @@ fn take_rows(edit waiting: List<Group>, usable_width: Length) -> Rows {
       each.per_stack == 1 or each.per_stack * along(each) <= along(groups[0])
     }
 
-    invariant every cut: Int {
-      count * count_in(groups, cut) + count_in(rest, cut) == count_in(waiting[..index], cut)
-    }
-
-    if per_row[index] > 0 {
-      groups.push(Group { ..group.in_row_of(waiting[0]), count: per_row[index] })
-    }
-
-    left = group.count - count * per_row[index]
-    if left > 0 { rest.push(Group { ..group, count: left }) }
+    if whole.first_width() > room { continue }
+    stacked = whole.in_row_of(waiting[0])
+    group = Group { ..stacked, count: stacked.fitting(room) }
+    room -= group.width()
+    count = min(count, whole.count / group.count)
+    groups.push(group)
+    sources.push(index)
   }
 
-  waiting = rest
   length = groups.map(group => group.length()).max() else panic("any one piece fits in a row")
-  Rows { count, length, groups }
-}
-
-// Returns how many pieces of each group go in the next row.
-fn fill_row(waiting: [Group], usable_width: Length) -> List<Size> {
-  claim result.size == waiting.size
-  claim every index, group in waiting { result[index] <= group.count }
-  claim row_width(waiting, result) <= usable_width
-  claim if waiting.first() is some(first) and first.first_width() <= usable_width { result[0] > 0 }
-
-  var per_row = List<Size>(), room: Size = usable_width
-  for next in waiting {
-    group = next.in_row_of(waiting[0])
-    count = group.fitting(room)
-    if count > 0 { room -= Group { ..group, count }.width() }
-    per_row.push(count)
-  }
-
-  per_row
+  (Rows { count, length, groups }, sources)
 }
 
 // The cloth that the rows take, or none if that's too long to count.
