@@ -677,6 +677,47 @@ test "--buy refuses a sideways band that's longer than a bolt, as it does any ro
   expect Stdout.out == ""
 }
 
+test "--buy names the sideways strip that makes a row longer than a bolt" {
+  job = one_piece_job_with([
+    (
+      `"fullness": 1, "one_piece": true}`,
+      `"fullness": 1}, {"name": "frill", "shape": "ruffle", "fullness": 3, "one_piece": true}`,
+    ),
+    ("[5]", "[4, 10]"),
+    ("false", `false, "bolt_cm": 300`),
+    (`["red"], "skirts": {"M": 2, "XL": 3}`, `["red", "red"], "skirts": {"M": 1, "XL": 1}`),
+  ])
+  expect run_on(job, ["--buy"]) == 1
+  expect Log.lines == [
+    "skirts: a row of red is 362.0 cm long, and doesn't fit on a bolt (300.0 cm once washed). "
+      + "Its first piece is the XL frill, cut sideways: use longer bolts, set one_piece to false, "
+      + "or use fabric that's wide enough to cut it across",
+  ]
+  expect Stdout.out == ""
+}
+
+test "--buy names the turned segment that makes a row longer than a bolt" {
+  job = """
+    \{
+      "design": \{"seam_cm": 1, "hem_cm": 2, "tiers": [
+        \{"name": "flare", "shape": "circle", "degrees": 360, "segments": 2}
+      ]},
+      "sizes": \{"M": \{"waist_cm": 76, "depths_cm": [37]}},
+      "fabrics": \{"red": \{"width_cm": 112, "selvage_cm": 1, "one_way": false, "bolt_cm": 100}},
+      "orders": \{"Ana": \{"colors": ["red"], "skirts": \{"M": 1}}}
+    }
+    """
+  expect run_on(job, ["--buy"]) == 1
+  expect Log.lines == [
+    "skirts: a row of red is 102.2 cm long, and doesn't fit on a bolt (100.0 cm once washed). "
+      + "Its first piece is the M flare, cut sideways: use longer bolts or more segments, "
+      + "or set one_way to true",
+  ]
+  expect Stdout.out == ""
+
+  expect run_on(job.replace("false", "true"), ["--buy"]) == 0
+}
+
 test "a band that's too long and too deep to go across exits with 1" {
   job = one_piece_job_with([("[5]", "[107.1]"), (`{"M": 2, "XL": 3}`, `{"XL": 1}`)])
   expect run_on(job, each(["--buy"], ["--all-rows"])) == 1
