@@ -81,7 +81,9 @@
   once washed. If that's a whole bolt or more, the whole bolt is bought. Without `bolt_cm`, all the
   rows left after the shelf go on one cut length.
 - A row left after the shelf that's longer than a washed bolt refuses the job. The message names the
-  color and the first such row's length, even if it's a `one_piece` strip that makes the row so long.
+  color, and the first such row's length and first piece, and says what could be changed for that
+  kind of piece. It only suggests `one_way` for a sideways segment that would fit a bolt upright, and
+  only if every piece in that color fits across upright.
 - Rows are numbered from 1 on each length, and measured from its start. Shelf lengths are numbered by
   their place in the list, and never grouped. Consecutive whole bolts with the same rows are shown
   once, so a billion alike rows are answered at once.

@@ -1,6 +1,6 @@
 // Puts a color's rows on real lengths of cloth: the shelf's, then whole bolts, then a cut length.
 // Alike bolts are counted and not listed, so a large order takes no more work.
-import ./layout { Rows, cloth_taken, times_placed }
+import ./layout { Group, Rows, cloth_taken, times_placed }
 import ./supply { Supply, Unwashed, after_wash, is_least_cut }
 import ./units { Count, Length, Total }
 
@@ -10,8 +10,8 @@ pub type Source = shelf(index: Size) | bolt | cut
 // `count` alike lengths of cloth, that each hold all of `rows`.
 pub data Lengths { source: Source, count: Count, unwashed: Unwashed, rows: List<Rows> }
 
-// A row that's left after the shelf doesn't fit on a washed bolt.
-pub data TooLong { row_length: Length, washed_bolt: Size }
+// A row that's left after the shelf, and begins with `first`, doesn't fit on a washed bolt.
+pub data TooLong { row_length: Length, first: Group, washed_bolt: Size }
 
 // The washed cloth that the rows take on each of these lengths.
 pub fn Lengths.taken(self) -> Total {
@@ -166,7 +166,7 @@ fn whole_bolts(plan: [Rows], bolt: Length, washed_bolt: Size) -> List<Lengths> {
   }
 
   if plan.first_where(rows => rows.length > washed_bolt) is some(rows) {
-    fail TooLong { row_length: rows.length, washed_bolt }
+    fail TooLong { row_length: rows.length, first: rows.groups[0], washed_bolt }
   }
 
   var waiting = copy plan, bolts = List<Lengths>()

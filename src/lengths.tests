@@ -59,11 +59,13 @@ test "a row that's longer than a washed bolt has to go on the shelf" {
   expect filled([(1, 400)], Supply { ..supply, shelf: [401] }) == ["shelf 0 of 401: 1x400"]
   expect filled([(1, 500), (1, 400)], Supply { ..supply, shelf: [501] }) fails TooLong {
     row_length: 400,
+    first: Group { cut: 1, .. },
     washed_bolt: 399,
   }
 
   expect filled([(1, 1)], Supply { ..supply, bolt: 1 }) fails TooLong {
     row_length: 1,
+    first: Group { cut: 0, .. },
     washed_bolt: 0,
   }
 }

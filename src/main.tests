@@ -446,8 +446,10 @@ test "--buy numbers the bolts for a million skirts" {
 
 test "--buy exits with 1 for a row that's longer than a washed bolt" {
   expect run_on(job_with_short_bolts(), ["--buy"]) == 1
-  expect Log.lines
-    == ["skirts: a row of scarlet is 40.0 cm long, and doesn't fit on a bolt (39.9 cm once washed)"]
+  expect Log.lines == [
+    "skirts: a row of scarlet is 40.0 cm long, and doesn't fit on a bolt (39.9 cm once washed). "
+      + "Its first piece is the M frill: use longer bolts or a shallower tier",
+  ]
   expect Stdout.out == ""
 }
 
@@ -672,8 +674,11 @@ test "--buy keeps a sideways band off a shelf length that the wash leaves too sh
 
 test "--buy refuses a sideways band that's longer than a bolt, as it does any row" {
   expect run_on(one_piece_job_with([("false", `false, "bolt_cm": 121.9`)]), ["--buy"]) == 1
-  expect Log.lines
-    == ["skirts: a row of red is 122.0 cm long, and doesn't fit on a bolt (121.9 cm once washed)"]
+  expect Log.lines == [
+    "skirts: a row of red is 122.0 cm long, and doesn't fit on a bolt (121.9 cm once washed). "
+      + "Its first piece is the XL band, cut sideways: use longer bolts, set one_piece to false, "
+      + "or use fabric that's wide enough to cut it across",
+  ]
   expect Stdout.out == ""
 }
 

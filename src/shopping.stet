@@ -1,5 +1,5 @@
 // For each color, says what to take from the shelf and what to buy.
-import ./lengths { Lengths }
+import ./lengths { Lengths, TooLong }
 import ./purchase { Plan }
 import ./supply { Supply }
 import ./units { in_centimeters }
@@ -78,11 +78,29 @@ fn item_for(job: Workshop, color: Str, fabric: Fabric) -> Item {
   plan = purchase.plan_color(job, color, fabric)
   available = supply.of(fabric)
   used = lengths.fill(plan.rows, available) catch too_long {
+    label = plan.cuts[too_long.first.cut].label()
+    turn = if too_long.first.facing is :sideways { ", cut sideways" } else { "" }
     fail Refusal {
       message: "a row of {color} is {in_centimeters(too_long.row_length)} long, and doesn't fit on "
-        + "a bolt ({in_centimeters(too_long.washed_bolt)} once washed)",
+        + "a bolt ({in_centimeters(too_long.washed_bolt)} once washed). "
+        + "Its first piece is the {label}{turn}: {remedy(too_long, plan)}",
     }
   }
 
   Item { plan, supply: available, used }
+}
+
+// What could be changed, when a row's first piece is longer than a washed bolt.
+fn remedy(too_long: TooLong, plan: Plan) -> Str {
+  piece = too_long.first.piece
+  could_be_one_way = plan.cuts.all(cut => cut.piece.width <= plan.cloth.usable_width)
+  match (piece.shape, too_long.first.facing) {
+    (:segment(_), :sideways) if could_be_one_way and piece.length <= too_long.washed_bolt =>
+      "use longer bolts or more segments, or set one_way to true"
+    (:segment(_), :sideways) => "use longer bolts or more segments"
+    (:segment(_), _) => "use longer bolts, a shallower tier or more segments"
+    (:whole_strip, :sideways) =>
+      "use longer bolts, set one_piece to false, or use fabric that's wide enough to cut it across"
+    (:whole_strip | :strip, _) => "use longer bolts or a shallower tier"
+  }
 }

@@ -22,9 +22,10 @@ test "the shelf's used lengths are counted in full, and aren't bought" {
   expect totals_with(`"shelf_cm": [2000, 100], "bolt_cm": 1`) == Totals { shelf: 20_000 }
 }
 
-test "a row that's longer than a washed bolt is refused, with its color and length" {
+test "a row that's longer than a washed bolt is refused, with its color, length and piece" {
   expect totals_with(`"bolt_cm": 40, "shrink_percent": 0.1`) fails Refusal {
-    message: "a row of red is 40.0 cm long, and doesn't fit on a bolt (39.9 cm once washed)",
+    message: "a row of red is 40.0 cm long, and doesn't fit on a bolt (39.9 cm once washed). "
+      + "Its first piece is the M frill: use longer bolts or a shallower tier",
   }
 }
 
