@@ -161,6 +161,33 @@ test "an order with no name is refused" {
   expect Stdout.out == ""
 }
 
+test "two sizes that only differ by a zero-width space are refused" {
+  job = one_piece_job_with([
+    (`"M"`, `"Medium"`),
+    (`"XL"`, `"Medium\u200b"`),
+    (`, "one_piece": true`, ""),
+  ])
+  expect run_on(job, each(["--all-rows"], ["--buy"])) == 1
+  expect Log.lines == [
+    `skirts: sizes: "Medium" and "Medium<U+200B>" are both Medium, `
+      + "once spaces and invisible characters are left out",
+  ]
+  expect Stdout.out == ""
+}
+
+test "two colors that only differ by a space are refused, even if one isn't ordered" {
+  job = banded_job(
+    [fabric("scarlet", `"step_cm": 1`), fabric("scarlet ", `"step_cm": 1`)],
+    [order("Ana", "scarlet", "scarlet", 3)],
+  )
+  expect run_on(job, each(["--all-rows"], ["--buy"])) == 1
+  expect Log.lines == [
+    `skirts: fabrics: "scarlet" and "scarlet " are both scarlet, `
+      + "once spaces and invisible characters are left out",
+  ]
+  expect Stdout.out == ""
+}
+
 // What a name may be made of, such as one that's pasted from a spreadsheet or a web page.
 table Mark         | text: Str  | shows: Bool {
   letter           | "Q"        | true
