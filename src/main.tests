@@ -215,6 +215,35 @@ test "a name is refused unless it shows on the line for its loss" (marks: [Mark?
   expect Stdout.out.lines().any(line => line.ends_with("4 of 4") and line.contains(shown.text))
 }
 
+test "two names in a section are refused exactly when what shows of them is the same" (
+  marks: [[Mark?; 3]; 2],
+) {
+  // The first name is QQ and the second is QQ or Qq, with any marks around and between the letters.
+  letters = ["Q", each("Q", "q")]
+  var names = List<Text>(), seen = List<Text>()
+  for index, around in marks {
+    all = around.map(mark => mark?.text else "")
+    shown = around.map(mark => if mark is some(used) and used.shows { used.text } else { "" })
+    names.push("{all[0]}Q{all[1]}{letters[index]}{all[2]}")
+    seen.push("{shown[0]}Q{shown[1]}{letters[index]}{shown[2]}")
+  }
+
+  if names[0] == names[1] { return }  // A name that's repeated exactly has its own message.
+  (section, entry) = each(
+    ("sizes", `{"waist_cm": 70, "depths_cm": [40, 15]}`),
+    ("fabrics", `{"width_cm": 140, "selvage_cm": 2, "one_way": true}`),
+    ("orders", `{"colors": ["red", "gold"], "skirts": {}}`),
+  )
+  opening = "\"{section}\": \{"
+  added = names.map(name => "{json.quote(name)}: {entry}, ").join("")
+  exit_code = run_on(small_job_with(opening, opening + added), ["--buy"])
+  expect exit_code == if seen[0] == seen[1] { 1 } else { 0 }
+  if exit_code == 1 {
+    expect Log.lines[0].starts_with("skirts: {section}: ")
+    expect Log.lines[0].contains(" are both {seen[0]}, ")
+  }
+}
+
 test "without --all-rows, every color that's short has its rows, and no other" {
   (red, gold) = (each(5483, 5484), each(2519, 2520))
   OldEstimator.estimate.answer_next(:ok(Map.of_pairs([("red", Size(red)), ("gold", Size(gold))])))
