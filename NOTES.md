@@ -61,7 +61,9 @@
 - A segment that doesn't fit the fabric refuses the whole job. It's never split into more segments.
 - In the row where the old estimate runs out, a piece whose own end is within the cloth isn't
   missing, even if the rest of its stack is.
-- Names are matched exactly, including their case and spaces, so "Ana" and "Ana " are two orders.
+- Two sizes, two colors or two orders whose names are the same once spaces and invisible characters
+  are left out refuse the job, even if no order uses them. Those characters are Unicode's white space
+  and its default ignorable code points. The message gives the section and both spellings.
 - An unknown field, a name with nothing visible in it, or a size, color or order that's listed twice,
   refuses the job. So does `null` for an optional field: leave the field out instead.
 - A length or a percentage may be written in quotes, as in `"step_cm": "5"`.

@@ -10,6 +10,15 @@ fn is_visible(char: Char) -> Bool {
   not char.is_space() and not unicode.is_default_ignorable(char)
 }
 
+fn visible_part(text: Str) -> Text {
+  var visible = ""
+  for char in text.chars {
+    if is_visible(char) { visible.push_char(char) }
+  }
+
+  visible
+}
+
 // How many times longer a ruffle is than the edge that it's gathered onto.
 pub type Ratio = Decimal(2)
 pub type Fullness = Ratio where 1 <= it <= 10_000_000
@@ -84,6 +93,9 @@ pub fn read(source: [u8]) -> Workshop {
     fail Refusal { message: if e.path.is_empty() { "{e}" } else { "{e.path}: {e.reason}" } }
   }
 
+  refuse_alike_names("sizes", workshop.sizes.keys())
+  refuse_alike_names("fabrics", workshop.fabrics.keys())
+  refuse_alike_names("orders", workshop.orders.keys())
   if workshop.has_alike_labels() {
     for index, edit tier in workshop.design.tiers { tier.add_number(index + 1) }
   }
@@ -102,6 +114,36 @@ pub fn read(source: [u8]) -> Workshop {
   }
 
   workshop
+}
+
+// Whoever reads the page couldn't tell such names apart.
+fn refuse_alike_names(section: Str, names: [Name]) {
+  var seen = Map<Text, Text>()
+  for name in names {
+    visible = visible_part(name)
+    if seen.get(visible) is some(earlier) {
+      fail Refusal {
+        message: "{section}: {spelled_out(earlier)} and {spelled_out(name)} are both {visible}, "
+          + "once spaces and invisible characters are left out",
+      }
+    }
+
+    seen[visible] = name
+  }
+}
+
+// Quotes a name, with a code for each character that its author couldn't otherwise find.
+fn spelled_out(name: Str) -> Text {
+  var spelled = ""
+  for char in name.chars {
+    if is_visible(char) or char == ' ' {
+      spelled.push_char(char)
+    } else {
+      spelled.add("<U+{Int(char).hex(4).upper_ascii()}>")
+    }
+  }
+
+  "\"{spelled}\""
 }
 
 fn Workshop.fault_in(self, order: Order) -> Text? {
@@ -131,12 +173,7 @@ fn Workshop.has_alike_labels(self) -> Bool {
   var seen = Set<Text>()
   for size, _ in @sizes {
     for tier in @design.tiers {
-      var visible = ""
-      for char in label(size, tier.title()).chars {
-        if is_visible(char) { visible.push_char(char) }
-      }
-
-      if not seen.add(unicode.name_key(visible)) { return true }
+      if not seen.add(unicode.name_key(visible_part(label(size, tier.title())))) { return true }
     }
   }
 

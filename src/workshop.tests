@@ -20,6 +20,22 @@ test "sizes and orders have to match the rest of the job" {
   expect refusal(`"M": 1`, `"XL": 1`) == "order Bia uses the size XL, which isn't in sizes"
 }
 
+test "an order has to spell its sizes and colors exactly, even their spaces" {
+  expect refusal(`"gold"]`, `"gold "]`) == "order Ana uses the color gold , which isn't in fabrics"
+  expect refusal(`"M": 1`, `" M": 1`) == "order Bia uses the size  M, which isn't in sizes"
+}
+
+test "the message for names that read alike shows where they differ" {
+  expect refusal("Bia", `A\u00a0n\ta\udb40\udc01`)
+    == `orders: "Ana" and "A<U+00A0>n<U+0009>a<U+E0001>" are both Ana, `
+      + "once spaces and invisible characters are left out"
+}
+
+test "no other look-alikes are refused, and sections may share a name" {
+  expect refusal("Bia", each("ana", "An\u{430}", "red", "M")) == "accepted"
+  expect read(small_job.replace("Ana", "Zo\u{eb}").replace("Bia", "Zoe\u{308}")) succeeds
+}
+
 test "impossible measurements are refused" {
   expect refusal(`"selvage_cm": 2`, `"selvage_cm": 70`)
     == "fabrics.red: has nothing left between its selvages"
