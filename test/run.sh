@@ -81,6 +81,14 @@ head -n 10 list | diff expected -
 { "$PROGRAM" "$example"; printf "\nBolts, shelf and shrinkage aren't counted here: see --buy.\n"; } > expected
 "$PROGRAM" "$bolts" | diff expected -
 
+# The README's advice for gold that narrows by 4 cm gives narrower strips, and the same old estimate.
+widest_gold() { "$PROGRAM" --buy "$1" | sed -n '/^Cutting rows in gold/,$p' | grep -o '[0-9.]* x [0-9.]* cm' | sort -n | tail -n 1; }
+sed '/"gold": {/,/}/s/"selvage_cm": 1,/"selvage_cm": 3,/' "$bolts" > narrowing.json
+widest_gold "$bolts" | grep -q '^148.0 x'
+widest_gold narrowing.json | grep -q '^144.0 x'
+"$PROGRAM" narrowing.json > report
+grep -q '^gold  *153.390 m ' report
+
 # A billion rows of 40 cm, on a bolt each, are answered at once.
 cat > billion.json <<'END'
 {
