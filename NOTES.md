@@ -1,14 +1,9 @@
 # Notes
 
-## Open questions
-- Should a `one_piece` strip ever be cut along one-way fabric? Its ticket says that a strip that's too
-  long to go across is cut along, and doesn't mention one-way fabric. That would turn it, which
-  SPEC.md and rule 3 forbid, so for now the job is refused.
-
 ## Rules that must always hold
 1. Every piece that the skirts need is in the cutting rows exactly once, stacked or not.
 2. Every piece lies within its row and the fabric's usable width, and no two pieces overlap.
-3. Pieces on one-way fabric are never turned.
+3. Pieces on one-way fabric are never turned, even a `one_piece` strip that's too long to go across.
 4. A ruffle's strips reach its full length after all the joining seams are taken off.
 5. If I buy what `--buy` lists and wash it with my shelf's cloth, I can cut every piece exactly once.
    The report's cutting length does the same for one unbroken length that doesn't shrink.
