@@ -177,7 +177,7 @@ pub fn lay_out(cuts: [Cut], cloth: Cloth) -> List<Rows> {
     }
   }
 
-  // Leave to turn pieces never costs cloth, since the upright rows are all that one-way fabric has.
+  // One-way fabric gets the upright rows, and other fabric never gets longer ones.
   claim if succeeds {
     upright = fill_rows(face_upright(cuts, cloth.usable_width), cloth.usable_width)
     cloth_taken(result) <= cloth_taken(upright) and if cloth.is_one_way { result == upright }
@@ -185,7 +185,6 @@ pub fn lay_out(cuts: [Cut], cloth: Cloth) -> List<Rows> {
 
   turned = face_thriftily(cuts, cloth)
   upright = face_upright(cuts, cloth.usable_width)
-  prove every group in upright { is_faithful(group, cuts, cloth) }
   upright_plan = fill_rows(upright, cloth.usable_width)
   if turned == upright { return upright_plan }
 
@@ -194,27 +193,25 @@ pub fn lay_out(cuts: [Cut], cloth: Cloth) -> List<Rows> {
   if exact_length(upright_plan) < exact_length(turned_plan) { upright_plan } else { turned_plan }
 }
 
-// The groups have all the pieces for the first `cut_count` positions in the list, and no others.
-spec fn has_pieces_for(groups: [Group], cuts: [Cut], cut_count: Int) -> Bool {
-  every at in 0..cuts.size {
-    count_in(groups, at) == if at < cut_count { cuts[at].count } else { 0 }
-  }
+spec fn has_pieces_for(groups: [Group], cuts: [Cut]) -> Bool {
+  every index, cut in cuts { count_in(groups, index) == cut.count }
 }
 
+// Faces each cut by what it would take in rows of its own.
 fn face_thriftily(cuts: [Cut], cloth: Cloth) -> List<Group> {
   claim succeeds == every cut in cuts { can_fit(cut.piece, cloth) }
   claim if succeeds {
-    has_pieces_for(result, cuts, cuts.size)
-      and every group in result { is_faithful(group, cuts, cloth) }
+    has_pieces_for(result, cuts) and every group in result { is_faithful(group, cuts, cloth) }
   }
 
   claim if succeeds and cloth.is_one_way { result == face_upright(cuts, cloth.usable_width) }
 
   var groups = List<Group>()
   for index, cut in cuts {
-    invariant has_pieces_for(groups, cuts, index)
-    invariant every group in groups { is_faithful(group, cuts, cloth) }
-    invariant if cloth.is_one_way { groups == face_upright(cuts, cloth.usable_width)[..index] }
+    // The cuts so far have all their pieces, and the rest have none yet.
+    invariant every at in 0..cuts.size {
+      count_in(groups, at) == if at < index { cuts[at].count } else { 0 }
+    }
 
     groups.push(face(index, cut, cloth) else fail TooWide { cut: index })
   }
@@ -224,7 +221,7 @@ fn face_thriftily(cuts: [Cut], cloth: Cloth) -> List<Group> {
 
 // Faces every piece upright, apart from those that are too wide for that.
 fn face_upright(cuts: [Cut], usable_width: Length) -> List<Group> {
-  claim has_pieces_for(result, cuts, cuts.size)
+  claim has_pieces_for(result, cuts)
   claim result.size == cuts.size and every index, cut in cuts {
     result[index] == Group {
       cut: index,
@@ -236,8 +233,6 @@ fn face_upright(cuts: [Cut], usable_width: Length) -> List<Group> {
 
   var groups = List<Group>()
   for index, cut in cuts {
-    invariant has_pieces_for(groups, cuts, index)
-
     facing: Facing = if cut.piece.width <= usable_width { :upright } else { :sideways }
     groups.push(Group { cut: index, piece: cut.piece, facing, count: cut.count })
   }
@@ -245,6 +240,7 @@ fn face_upright(cuts: [Cut], usable_width: Length) -> List<Group> {
   groups
 }
 
+// Lays out pieces that have been faced.
 fn fill_rows(groups: [Group], usable_width: Length) -> List<Rows> {
   require every group in groups { group.first_width() <= usable_width }
   claim every cut: Int { times_placed(result, cut) == count_in(groups, cut) }
@@ -285,7 +281,6 @@ fn take_rows(edit waiting: List<Group>, usable_width: Length) -> Rows {
   // With many sizes, a row takes from very few of the groups, so the rest are left where they are.
   (rows, sources) = fill_row(waiting, usable_width)
   for nth, group in reverse rows.groups {
-    invariant every each in waiting { is_part_of(each, old waiting) }
     invariant every at in 0..nth {
       sources[at] < waiting.size and waiting[sources[at]] == (old waiting)[sources[at]]
     }

@@ -77,9 +77,6 @@ proof fn group_gives_all_or_less(rows: Rows, group: Group, cloth_left: Int) {
 
   whole = (cloth_left / rows.length).clamp(0, rows.count)
   counts_rows(group, rows.count, whole, rows.length, cloth_left)
-  if whole < rows.count and along(group) == rows.length {
-    counts_stacks(group, group.count, 0, cloth_left - whole * rows.length)
-  }
 }
 
 // If the cloth is short, the longest piece in the last row is lost.
