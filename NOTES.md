@@ -40,7 +40,7 @@
 - `one_piece` is only `true` or `false`, with no quotes. On a circle tier, even `false` refuses the job.
 - A `Cut size` is measured upright, so a strip's has the way round the skirt first, however it lies.
 - Rows go from the longest pieces to the shortest, and shorter pieces fill the width that's left.
-  The layout makes one pass.
+  A row is never rearranged once it's filled.
 - Only a row whose first piece is a sideways `one_piece` strip has stacks. Each place across it holds
   as many of one piece, end to end from the row's start, as fit in the row. An exact fit counts. One
   stack is filled before the next is begun, and stacking plays no part in which way pieces face.
