@@ -805,3 +805,233 @@ test "a bad one_piece, or one on a circle, exits with 1" {
   expect Log.lines[0].starts_with("skirts: design.tiers[0].one_piece: ")
   expect Stdout.out == ""
 }
+
+test "bands in one piece that fit across each take a row, though turning them would save cloth" {
+  job = """
+    \{
+      "design": \{"seam_cm": 1, "hem_cm": 2, "tiers": [
+        \{"name": "band", "shape": "ruffle", "fullness": 1, "one_piece": true}
+      ]},
+      "sizes": \{"S": \{"waist_cm": 58, "depths_cm": [5]}},
+      "fabrics": \{"red": \{"width_cm": 112, "selvage_cm": 1, "one_way": false}},
+      "orders": \{"Ana": \{"colors": ["red"], "skirts": \{"S": 13}}}
+    }
+    """
+  expect run_on(job, ["--all-rows"]) == 0
+  expect Stdout.out == """
+    Color  Old estimate  Cutting length     Difference
+    red         0.600 m         1.040 m  0.440 m SHORT
+
+    1 of 1 order would have run short
+    Order  Color  Piece        Cut size  Missing
+    Ana    red    S band  60.0 x 8.0 cm  6 of 13
+
+    Cutting rows in red (110.0 cm usable, any way)
+    Rows  Starting at    Each  Pieces in each row  Across x along
+     1-7      0.000 m  8.0 cm  1 x S band          60.0 x 8.0 cm
+    --- the old estimate runs out at 0.600 m ---
+    8-13      0.560 m  8.0 cm  1 x S band          60.0 x 8.0 cm
+
+    """
+}
+
+test "segments that nest are only called head to tail where a row has two or more" {
+  job = """
+    \{
+      "design": \{"seam_cm": 1, "hem_cm": 2, "tiers": [
+        \{"name": "flare", "shape": "circle", "degrees": 360, "segments": 8},
+        \{"name": "frill", "shape": "ruffle", "fullness": 1.25}
+      ]},
+      "sizes": \{"M": \{"waist_cm": 82, "depths_cm": [20, 21]}},
+      "fabrics": \{"red": \{"width_cm": 150, "selvage_cm": 1, "one_way": false}},
+      "orders": \{"Ana": \{"colors": ["red", "red"], "skirts": \{"M": 2}}}
+    }
+    """
+  expect run_on(job, ["--all-rows"]) == 0
+  expect Stdout.out == """
+    Color  Old estimate  Cutting length     Difference
+    red         1.390 m         1.659 m  0.269 m SHORT
+
+    1 of 1 order would have run short
+    Order  Color  Piece          Cut size  Missing
+    Ana    red    M flare  28.0 x 23.3 cm  8 of 16
+
+    Cutting rows in red (148.0 cm usable, any way)
+    Rows  Starting at     Each  Pieces in each row  Across x along
+     1-2      0.000 m  24.0 cm  1 x M frill         148.0 x 24.0 cm
+     3-4      0.480 m  24.0 cm  1 x M frill         115.7 x 24.0 cm
+                                1 x M flare         28.0 x 23.3 cm
+       5      0.960 m  23.3 cm  6 x M flare         28.0 x 23.3 cm   head to tail, every 20.8 cm
+    --- the old estimate runs out at 1.390 m ---
+       6      1.193 m  23.3 cm  6 x M flare         28.0 x 23.3 cm   head to tail, every 20.8 cm
+       7      1.426 m  23.3 cm  2 x M flare         28.0 x 23.3 cm   head to tail, every 20.8 cm
+
+    """
+}
+
+test "nothing is stacked beside a sideways segment" {
+  job = """
+    \{
+      "design": \{"seam_cm": 1, "hem_cm": 2, "tiers": [
+        \{"name": "flare", "shape": "circle", "degrees": 360, "segments": 2},
+        \{"name": "frill", "shape": "ruffle", "fullness": 1.5}
+      ]},
+      "sizes": \{
+        "S": \{"waist_cm": 64, "depths_cm": [22, 8]},
+        "XL": \{"waist_cm": 104, "depths_cm": [62, 16]}
+      },
+      "fabrics": \{"red": \{"width_cm": 150, "selvage_cm": 1, "one_way": false}},
+      "orders": \{"Ana": \{"colors": ["red", "red"], "skirts": \{"S": 2, "XL": 1}}}
+    }
+    """
+  expect run_on(job, ["--all-rows"]) == 0
+  expect Stdout.out == """
+    Color  Old estimate  Cutting length     Difference
+    red         3.400 m         5.026 m  1.626 m SHORT
+
+    1 of 1 order would have run short
+    Order  Color  Piece            Cut size  Missing
+    Ana    red    S flare    66.4 x 34.2 cm   2 of 4
+           red    S frill   148.0 x 11.0 cm   4 of 4
+           red    S frill    13.5 x 11.0 cm   2 of 2
+           red    XL frill  148.0 x 19.0 cm   5 of 5
+
+    Cutting rows in red (148.0 cm usable, any way)
+    Rows  Starting at      Each  Pieces in each row  Across x along
+     1-2      0.000 m  159.2 cm  1 x XL flare        80.6 x 159.2 cm  sideways
+                                 1 x S flare         66.4 x 34.2 cm
+    --- the old estimate runs out at 3.400 m ---
+       3      3.184 m   34.2 cm  2 x S flare         66.4 x 34.2 cm
+                                 1 x XL frill        12.4 x 19.0 cm
+     4-8      3.526 m   19.0 cm  1 x XL frill        148.0 x 19.0 cm
+    9-12      4.476 m   11.0 cm  1 x S frill         148.0 x 11.0 cm
+      13      4.916 m   11.0 cm  2 x S frill         13.5 x 11.0 cm
+
+    """
+}
+
+test "when two tiers share a name, every tier is numbered on the page" {
+  job = """
+    \{
+      "design": \{"seam_cm": 1, "hem_cm": 2, "tiers": [
+        \{"name": "band", "shape": "ruffle", "fullness": 1},
+        \{"name": "frill", "shape": "ruffle", "fullness": 1.5},
+        \{"name": "frill", "shape": "ruffle", "fullness": 1.5}
+      ]},
+      "sizes": \{"M": \{"waist_cm": 76, "depths_cm": [4, 20, 15]}},
+      "fabrics": \{"red": \{"width_cm": 112, "selvage_cm": 1, "one_way": false}},
+      "orders": \{"Ana": \{"colors": ["red", "red", "red"], "skirts": \{"M": 2}}}
+    }
+    """
+  expect run_on(job, ["--all-rows"]) == 0
+  expect Stdout.out == """
+    Color  Old estimate  Cutting length     Difference
+    red         1.190 m         1.320 m  0.130 m SHORT
+
+    1 of 1 order would have run short
+    Order  Color  Piece                   Cut size  Missing
+    Ana    red    M band (tier 1)    78.0 x 6.0 cm   2 of 2
+           red    M frill (tier 3)  65.0 x 18.0 cm   1 of 2
+
+    Cutting rows in red (110.0 cm usable, any way)
+    Rows  Starting at     Each  Pieces in each row    Across x along
+     1-2      0.000 m  22.0 cm  1 x M frill (tier 2)  106.0 x 22.0 cm
+       3      0.440 m  22.0 cm  2 x M frill (tier 2)  12.0 x 22.0 cm
+                                1 x M frill (tier 3)  65.0 x 18.0 cm
+     4-5      0.660 m  18.0 cm  1 x M frill (tier 3)  110.0 x 18.0 cm
+    --- the old estimate runs out at 1.190 m ---
+       6      1.020 m  18.0 cm  1 x M frill (tier 3)  65.0 x 18.0 cm
+     7-8      1.200 m   6.0 cm  1 x M band (tier 1)   78.0 x 6.0 cm
+
+    """
+}
+
+test "--buy reads lengths and percentages that are written in quotes" {
+  job = """
+    \{
+      "design": \{"seam_cm": 1, "hem_cm": 2, "tiers": [
+        \{"name": "frill", "shape": "ruffle", "fullness": 2}
+      ]},
+      "sizes": \{"M": \{"waist_cm": "76", "depths_cm": [30]}},
+      "fabrics": \{
+        "red": \{
+          "width_cm": 112, "selvage_cm": 1, "one_way": false, "step_cm": "5", "shrink_percent": "2.5"
+        }
+      },
+      "orders": \{"Ana": \{"colors": ["red"], "skirts": \{"M": 3}}}
+    }
+    """
+  expect run_on(job, ["--buy"]) == 0
+  expect Stdout.out == """
+    Color  From shelf  Whole bolts  Cut length   To buy
+    red       0.000 m         none     1.700 m  1.700 m
+
+    Cutting rows in red (110.0 cm usable, any way)
+    Cut length: 1.700 m, 1.657 m washed, 0.007 m left
+    Rows  Starting at     Each  Pieces in each row  Across x along
+     1-3      0.000 m  33.0 cm  1 x M frill         110.0 x 33.0 cm
+       4      0.990 m  33.0 cm  2 x M frill         46.0 x 33.0 cm
+       5      1.320 m  33.0 cm  1 x M frill         46.0 x 33.0 cm
+
+    """
+}
+
+test "a band that's too long to go across one-way fabric exits with 1" {
+  job = """
+    \{
+      "design": \{"seam_cm": 1, "hem_cm": 2, "tiers": [
+        \{"name": "band", "shape": "ruffle", "fullness": 1, "one_piece": true}
+      ]},
+      "sizes": \{"XL": \{"waist_cm": 120, "depths_cm": [4]}},
+      "fabrics": \{"red": \{"width_cm": 112, "selvage_cm": 1, "one_way": true}},
+      "orders": \{"Ana": \{"colors": ["red"], "skirts": \{"XL": 1}}}
+    }
+    """
+  expect run_on(job) == 1
+  expect Log.lines == [
+    "skirts: the XL band is 122.0 x 7.0 cm, and doesn't fit on red (110.0 cm usable, one way): "
+      + "set one_piece to false, or use wider fabric or fabric that isn't one-way",
+  ]
+  expect Stdout.out == ""
+}
+
+test "a segment that's too wide for one-way fabric exits with 1" {
+  job = """
+    \{
+      "design": \{"seam_cm": 1, "hem_cm": 2, "tiers": [
+        \{"name": "flare", "shape": "circle", "degrees": 360, "segments": 2}
+      ]},
+      "sizes": \{"M": \{"waist_cm": 76, "depths_cm": [60]}},
+      "fabrics": \{"red": \{"width_cm": 112, "selvage_cm": 1, "one_way": true}},
+      "orders": \{"Ana": \{"colors": ["red"], "skirts": \{"M": 1}}}
+    }
+    """
+  expect run_on(job, ["--buy"]) == 1
+  expect Log.lines == [
+    "skirts: the M flare is 148.2 x 75.1 cm, and doesn't fit on red (110.0 cm usable, one way): "
+      + "use more segments or wider fabric",
+  ]
+  expect Stdout.out == ""
+}
+
+test "two orders that only differ by the kind of space in them are refused" {
+  job = """
+    \{
+      "design": \{"seam_cm": 1, "hem_cm": 2, "tiers": [
+        \{"name": "band", "shape": "ruffle", "fullness": 1}
+      ]},
+      "sizes": \{"M": \{"waist_cm": 76, "depths_cm": [4]}},
+      "fabrics": \{"red": \{"width_cm": 112, "selvage_cm": 1, "one_way": false}},
+      "orders": \{
+        "Ana Lu": \{"colors": ["red"], "skirts": \{"M": 1}},
+        "Ana\\u00a0Lu": \{"colors": ["red"], "skirts": \{"M": 2}}
+      }
+    }
+    """
+  expect run_on(job) == 1
+  expect Log.lines == [
+    `skirts: orders: "Ana Lu" and "Ana<U+00A0>Lu" are both AnaLu, `
+      + "once spaces and invisible characters are left out",
+  ]
+  expect Stdout.out == ""
+}
