@@ -1,3 +1,6 @@
+import ./cutting_rows { total_length }
+import ./units { Count }
+
 fn cut_of(count: Count, piece: Piece) -> Cut {
   Cut { size: "M", tier: "frill", tier_index: 0, piece, per_skirt: 1, count, shares: [] }
 }

@@ -1,5 +1,5 @@
 import ./cutting_list { Piece }
-import ./layout { Group }
+import ./cutting_rows { Group }
 import ./supply { Shrinkage }
 
 // Rows from their counts and lengths. Each kind has a piece of its own, to tell them apart by.

@@ -1,7 +1,8 @@
 // For each color, sets the cloth that its rows take beside what the old estimator would have
 // bought.
 import ./cutting_list { Cut, Piece }
-import ./layout { Cloth, Rows }
+import ./cutting_rows { Rows }
+import ./layout { Cloth }
 import ./old_estimate
 import ./shortfall { Loss }
 import ./units { Total }
@@ -17,16 +18,16 @@ pub type Plan {
   // The rows have each order's pieces exactly once, in the measurements that the list gives.
   claim shortfall.is_plan_for(@rows, @cuts)
   claim every rows in @rows {
-    layout.is_snug(rows, @cloth.usable_width)
+    cutting_rows.is_snug(rows, @cloth.usable_width)
       and every group in rows.groups { layout.is_faithful(group, @cuts, @cloth) }
   }
   // Whoever buys this length can cut every row, with nothing over.
-  claim @length == layout.cloth_taken(@rows)
+  claim @length == cutting_rows.cloth_taken(@rows)
 
 pub data Purchase { plan: Plan, old_length: Size }
 
 pub fn Purchase.is_short(self) -> Bool {
-  claim result == (layout.cloth_taken(@plan.rows) > @old_length)
+  claim result == (cutting_rows.cloth_taken(@plan.rows) > @old_length)
 
   @old_length < @plan.length
 }
@@ -73,12 +74,12 @@ pub fn plan_color(job: Workshop, color: Str, fabric: Fabric) -> Plan {
 
   // Each piece on the cutting list is placed once, between the selvages.
   claim if succeeds {
-    every index, cut in result.cuts { layout.times_placed(result.rows, index) == cut.count }
+    every index, cut in result.cuts { cutting_rows.times_placed(result.rows, index) == cut.count }
   }
 
   claim if succeeds {
     every rows in result.rows {
-      layout.is_snug(rows, fabric.width_cm.units - 2 * fabric.selvage_cm.units)
+      cutting_rows.is_snug(rows, fabric.width_cm.units - 2 * fabric.selvage_cm.units)
     }
   }
 
@@ -100,7 +101,7 @@ pub fn plan_color(job: Workshop, color: Str, fabric: Fabric) -> Plan {
     }
   }
 
-  length = layout.total_length(rows)
+  length = cutting_rows.total_length(rows)
     else fail Refusal { message: "there's too much {color} to count" }
   Plan { color, cloth, cuts, rows, length }
 }

@@ -3,7 +3,7 @@
 import printf
 import unicode
 import ./cutting_list { Cut }
-import ./layout { Group, Rows }
+import ./cutting_rows { Group, Rows }
 import ./lengths { Lengths }
 import ./purchase { Plan, Purchase }
 import ./shopping { Item }

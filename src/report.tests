@@ -1,7 +1,7 @@
 import json
 import ./cutting_list { Piece }
+import ./cutting_rows { Facing }
 import ./jobs { JobChoice, SupplyChoice }
-import ./layout { Facing }
 import ./model { Pattern }
 import ./old_estimate { OldEstimator }
 import ./page { Lack, Listing, Mark, Page, Pieces }

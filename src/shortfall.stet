@@ -2,7 +2,7 @@
 part proofs/shortfall
 
 import ./cutting_list { Cut }
-import ./layout {
+import ./cutting_rows {
   Group, Rows, along, cloth_taken, count_in, holds_its_stacks, is_trimmed, times_placed,
 }
 import ./units { Count, Length }

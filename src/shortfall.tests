@@ -1,5 +1,5 @@
 import ./cutting_list { Piece, Share }
-import ./layout { Group }
+import ./cutting_rows { Group }
 
 fn one_strip(cut: Size, length: Length) -> Group {
   Group { cut, piece: Piece { shape: :strip, width: 100, length }, facing: :upright, count: 1 }
