@@ -36,26 +36,20 @@ pub spec fn is_faithful(group: Group, cuts: [Cut], cloth: Cloth) -> Bool {
     and may_face(group.piece, group.facing, cloth)
 }
 
-// The ways that a piece may face, besides upright.
-fn turns(piece: Piece, cloth: Cloth) -> List<Facing> {
-  if cloth.is_one_way { return [] }
-  match piece.shape {
-    :segment(_) => [:head_to_tail, :sideways]
-    :whole_strip => if piece.width > cloth.usable_width { [:sideways] } else { [] }
-    :strip => []  // It would catch the light differently from the rest of its ruffle.
-  }
+spec fn has_pieces_for(groups: [Group], cuts: [Cut]) -> Bool {
+  every index, cut in cuts { count_in(groups, index) == cut.count }
 }
 
-// Faces a cut's pieces whichever way would take the least cloth in rows of their own. On a tie,
-// they aren't turned. Returns none if they don't fit at all.
-fn face(index: Size, cut: Cut, cloth: Cloth) -> Group? {
-  claim (result is not none) == can_fit(cut.piece, cloth)
-
-  upright = Group { cut: index, piece: cut.piece, facing: :upright, count: cut.count }
-  var choices: List<Group> = [upright]
-  for facing in turns(cut.piece, cloth) { choices.push(Group { ..upright, facing }) }
-  choices.retain(group => group.first_width() <= cloth.usable_width)
-  choices.min_by(group => group.count.ceil_div(group.fitting(cloth.usable_width)) * group.length())
+// Every piece is upright, apart from those that are too wide for that.
+spec fn are_kept_upright(groups: [Group], cuts: [Cut], usable_width: Int) -> Bool {
+  groups.size == cuts.size and every index, cut in cuts {
+    groups[index] == Group {
+      cut: index,
+      piece: cut.piece,
+      count: cut.count,
+      facing: if cut.piece.width <= usable_width { :upright } else { :sideways },
+    }
+  }
 }
 
 pub fn lay_out(cuts: [Cut], cloth: Cloth) -> List<Rows> {
@@ -76,32 +70,32 @@ pub fn lay_out(cuts: [Cut], cloth: Cloth) -> List<Rows> {
 
   // One-way fabric gets the upright rows, and other fabric never gets longer ones.
   claim if succeeds {
-    upright = fill_rows(face_upright(cuts, cloth.usable_width), cloth.usable_width)
+    upright = fill_rows(face_all(cuts, cloth, :only_to_fit), cloth.usable_width)
     cloth_taken(result) <= cloth_taken(upright) and if cloth.is_one_way { result == upright }
   }
 
-  turned = face_thriftily(cuts, cloth)
-  upright = face_upright(cuts, cloth.usable_width)
-  upright_plan = fill_rows(upright, cloth.usable_width)
-  if turned == upright { return upright_plan }
+  upright = face_all(cuts, cloth, :only_to_fit)
+  turned = face_all(cuts, cloth, :to_save_cloth)
+  upright_rows = fill_rows(upright, cloth.usable_width)
+  if turned == upright { return upright_rows }
 
   // Turning may save cloth in a segment's own rows, but lose more by crowding out other pieces.
-  turned_plan = fill_rows(turned, cloth.usable_width)
-  if exact_length(upright_plan) < exact_length(turned_plan) { upright_plan } else { turned_plan }
+  turned_rows = fill_rows(turned, cloth.usable_width)
+  if exact_length(upright_rows) < exact_length(turned_rows) { upright_rows } else { turned_rows }
 }
 
-spec fn has_pieces_for(groups: [Group], cuts: [Cut]) -> Bool {
-  every index, cut in cuts { count_in(groups, index) == cut.count }
-}
+// When to turn a piece that may be turned.
+type Turning = only_to_fit | to_save_cloth
 
-// Faces each cut by what it would take in rows of its own.
-fn face_thriftily(cuts: [Cut], cloth: Cloth) -> List<Group> {
+fn face_all(cuts: [Cut], cloth: Cloth, turning: Turning) -> List<Group> {
   claim succeeds == every cut in cuts { can_fit(cut.piece, cloth) }
   claim if succeeds {
     has_pieces_for(result, cuts) and every group in result { is_faithful(group, cuts, cloth) }
   }
 
-  claim if succeeds and cloth.is_one_way { result == face_upright(cuts, cloth.usable_width) }
+  claim if succeeds and (cloth.is_one_way or turning is :only_to_fit) {
+    are_kept_upright(result, cuts, cloth.usable_width)
+  }
 
   var groups = List<Group>()
   for index, cut in cuts {
@@ -110,29 +104,32 @@ fn face_thriftily(cuts: [Cut], cloth: Cloth) -> List<Group> {
       count_in(groups, at) == if at < index { cuts[at].count } else { 0 }
     }
 
-    groups.push(face(index, cut, cloth) else fail TooWide { cut: index })
+    groups.push(face(index, cut, cloth, turning) else fail TooWide { cut: index })
   }
 
   groups
 }
 
-// Faces every piece upright, apart from those that are too wide for that.
-fn face_upright(cuts: [Cut], usable_width: Length) -> List<Group> {
-  claim has_pieces_for(result, cuts)
-  claim result.size == cuts.size and every index, cut in cuts {
-    result[index] == Group {
-      cut: index,
-      piece: cut.piece,
-      count: cut.count,
-      facing: if cut.piece.width <= usable_width { :upright } else { :sideways },
-    }
-  }
+// Returns none if the cut's pieces don't fit at all. To save cloth, they face whichever way would
+// take the least in rows of their own, and on a tie they aren't turned.
+fn face(index: Size, cut: Cut, cloth: Cloth, turning: Turning) -> Group? {
+  claim (result is not none) == can_fit(cut.piece, cloth)
 
-  var groups = List<Group>()
-  for index, cut in cuts {
-    facing: Facing = if cut.piece.width <= usable_width { :upright } else { :sideways }
-    groups.push(Group { cut: index, piece: cut.piece, facing, count: cut.count })
-  }
+  upright = Group { cut: index, piece: cut.piece, facing: :upright, count: cut.count }
+  if turning is :only_to_fit and cut.piece.width <= cloth.usable_width { return upright }
 
-  groups
+  var choices: List<Group> = [upright]
+  for facing in turns(cut.piece, cloth) { choices.push(Group { ..upright, facing }) }
+  choices.retain(group => group.first_width() <= cloth.usable_width)
+  choices.min_by(group => group.count.ceil_div(group.fitting(cloth.usable_width)) * group.length())
+}
+
+// The ways that a piece may face, besides upright.
+fn turns(piece: Piece, cloth: Cloth) -> List<Facing> {
+  if cloth.is_one_way { return [] }
+  match piece.shape {
+    :segment(_) => [:head_to_tail, :sideways]
+    :whole_strip => if piece.width > cloth.usable_width { [:sideways] } else { [] }
+    :strip => []  // It would catch the light differently from the rest of its ruffle.
+  }
 }
