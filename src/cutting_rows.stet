@@ -2,7 +2,7 @@
 // shorter ones fill what's left of their rows. Alike rows are counted and not listed, so a large
 // order takes no more work.
 import ./cutting_list { Piece }
-import ./units { Count, Length, Total }
+import ./units { Count, Length }
 
 // Head to tail, the first stack is upright, the second is given a half turn, and so on.
 pub type Facing = upright | head_to_tail | sideways
@@ -198,17 +198,8 @@ fn fill_row(waiting: [Group], usable_width: Length) -> (Rows, List<Size>) {
   (Rows { count, length, groups }, sources)
 }
 
-// The cloth that the rows take, or none if that's too long to count.
-pub fn total_length(plan: [Rows]) -> Total? {
-  claim if result is some(total) { total == cloth_taken(plan) }
-
-  var total: Total = 0
-  for rows in plan { total = try Total.of(total + rows.count * rows.length) }
-  total
-}
-
-// The same, for comparing plans that may be too long to count.
-pub fn exact_length(plan: [Rows]) -> i128 {
+// The cloth that the rows take. It's exact, even where that's too long for a Total.
+pub fn total_length(plan: [Rows]) -> i128 {
   claim result == cloth_taken(plan)
 
   plan.sum(rows => i128(rows.count * rows.length))

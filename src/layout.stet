@@ -1,7 +1,7 @@
 // Chooses how each of a color's pieces faces on the cloth, and so which rows they're cut in.
 import ./cutting_list { Cut, Piece }
 import ./cutting_rows {
-  Facing, Group, Rows, cloth_taken, count_in, exact_length, fill_rows, is_snug, times_placed,
+  Facing, Group, Rows, cloth_taken, count_in, fill_rows, is_snug, times_placed, total_length,
 }
 import ./units { Length, in_centimeters }
 
@@ -81,7 +81,7 @@ pub fn lay_out(cuts: [Cut], cloth: Cloth) -> List<Rows> {
 
   // Turning may save cloth in a segment's own rows, but lose more by crowding out other pieces.
   turned_rows = fill_rows(turned, cloth.usable_width)
-  if exact_length(upright_rows) < exact_length(turned_rows) { upright_rows } else { turned_rows }
+  if total_length(upright_rows) < total_length(turned_rows) { upright_rows } else { turned_rows }
 }
 
 // When to turn a piece that may be turned.

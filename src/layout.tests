@@ -1,4 +1,3 @@
-import ./cutting_rows { total_length }
 import ./units { Count }
 
 fn cut_of(count: Count, piece: Piece) -> Cut {
@@ -53,7 +52,8 @@ test "a billion pieces are counted, and not listed" {
   plan = lay_out([strips(1_000_000_000, 500, 100)], plain(1500))
   expect plan.map(rows => rows.count) == [333_333_333, 1]
   expect total_length(plan) == 33_333_333_400
-  expect total_length(lay_out([strips(1_000_000_000, 1500, 1_000_000_000)], plain(1500))) is none
+  expect total_length(lay_out([strips(1_000_000_000, 1500, 1_000_000_000)], plain(1500)))
+    == 1_000_000_000 * 1_000_000_000
 }
 
 test "segments nest head to tail, except on one-way fabric" {

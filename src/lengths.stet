@@ -1,6 +1,6 @@
 // Puts a color's rows on real lengths of cloth: the shelf's, then whole bolts, then a cut length.
 // Alike bolts are counted and not listed, so a large order takes no more work.
-import ./cutting_rows { Group, Rows, cloth_taken, times_placed }
+import ./cutting_rows { Group, Rows, cloth_taken, times_placed, total_length }
 import ./supply { Supply, Unwashed, after_wash, is_least_cut }
 import ./units { Count, Length, Total }
 
@@ -21,7 +21,7 @@ pub fn Lengths.taken(self) -> Total {
 }
 
 fn taken_by(rows: [Rows]) -> Total {
-  cutting_rows.total_length(rows) else panic("these are part of a plan whose length was counted")
+  Total.of(total_length(rows)) else panic("these are part of a plan whose length was counted")
 }
 
 // How many rows are just like one of `row`.

@@ -101,7 +101,7 @@ pub fn plan_color(job: Workshop, color: Str, fabric: Fabric) -> Plan {
     }
   }
 
-  length = cutting_rows.total_length(rows)
+  length = Total.of(cutting_rows.total_length(rows))
     else fail Refusal { message: "there's too much {color} to count" }
   Plan { color, cloth, cuts, rows, length }
 }
