@@ -98,14 +98,21 @@ spec fn is_part_of(part: Group, groups: [Group]) -> Bool {
   any whole in groups { is_alike(part, whole) }
 }
 
-// Each group is from a later position in `waiting` than the last, which has enough for `row_count`
+// A group in a row, and the position in the waiting list that its pieces are from.
+data Draw { group: Group, source: Size }
+
+spec fn count_drawn(draws: [Draw], cut: Int) -> Int {
+  draws.sum(draw => if draw.group.cut == cut { draw.group.count } else { 0 })
+}
+
+// Each draw is from a later position in `waiting` than the last, which has enough for `row_count`
 // rows.
-spec fn are_drawn_from(groups: [Group], row_count: Int, sources: [Size], waiting: [Group]) -> Bool {
-  sources.size == groups.size and every nth, group in groups {
-    sources[nth] < waiting.size
-      and (every earlier in 0..nth { sources[earlier] < sources[nth] })
-      and is_alike(group, waiting[sources[nth]])
-      and row_count * group.count <= waiting[sources[nth]].count
+spec fn are_drawn_from(draws: [Draw], row_count: Int, waiting: [Group]) -> Bool {
+  every nth, draw in draws {
+    draw.source < waiting.size
+      and (every earlier in 0..nth { draws[earlier].source < draw.source })
+      and is_alike(draw.group, waiting[draw.source])
+      and row_count * draw.group.count <= waiting[draw.source].count
   }
 }
 
@@ -146,56 +153,84 @@ fn take_rows(edit waiting: List<Group>, usable_width: Length) -> Rows {
       == count_in(old waiting, cut)
   }
 
-  // With many sizes, a row takes from very few of the groups, so the rest are left where they are.
-  (rows, sources) = fill_row(waiting, usable_width)
-  for nth, group in reverse rows.groups {
-    invariant every at in 0..nth {
-      sources[at] < waiting.size and waiting[sources[at]] == (old waiting)[sources[at]]
-    }
+  draws = fill_row(waiting, usable_width)
+  count = alike_row_count(draws, waiting)
+  take_out(edit waiting, draws, count)
 
-    invariant every cut: Int {
-      rows.count * count_in(rows.groups[nth..], cut) + count_in(waiting, cut)
-        == count_in(old waiting, cut)
-    }
-
-    source = sources[nth]
-    left = waiting[source].count - rows.count * group.count
-    if left > 0 { waiting[source].count = left } else { _ = waiting.remove(source) }
-  }
-
-  rows
+  groups = draws.map(draw => draw.group)
+  length = groups.map(group => group.length()).max() else panic("any one piece fits in a row")
+  Rows { count, length, groups }
 }
 
-// Returns the next alike rows, and the position in `waiting` that each of their groups is from.
-fn fill_row(waiting: [Group], usable_width: Length) -> (Rows, List<Size>) {
+// Chooses the next row's pieces: as many of each waiting group, in turn, as still fit across it.
+fn fill_row(waiting: [Group], usable_width: Length) -> List<Draw> {
   proved require every group in waiting { group.first_width() <= usable_width }
-  claim is_snug(result.0, usable_width)
-  claim are_drawn_from(result.0.groups, result.0.count, result.1, waiting)
+  claim are_drawn_from(result, 1, waiting)
+  claim result.sum(draw => across(draw.group)) <= usable_width
 
-  var groups = List<Group>(), sources = List<Size>()
-  var count: Count = units.largest, room: Size = usable_width
-  for index, whole in waiting {
-    invariant room == usable_width - groups.sum(each => across(each))
-    invariant are_drawn_from(groups, count, sources, waiting) and every at in sources { at < index }
-    invariant if index > 0 {
-      not groups.is_empty() and along(groups[0]) == along(waiting[0])
-    }
+  // No stack is longer than the row's first piece.
+  claim every draw in result {
+    draw.group.per_stack == 1 or draw.group.per_stack * along(draw.group) <= along(result[0].group)
+  }
 
-    invariant every each in groups {
-      each.per_stack == 1 or each.per_stack * along(each) <= along(groups[0])
+  var draws = List<Draw>(), room: Size = usable_width
+  for source, whole in waiting {
+    invariant room == usable_width - draws.sum(draw => across(draw.group))
+    invariant are_drawn_from(draws, 1, waiting) and every draw in draws { draw.source < source }
+    invariant if source > 0 {
+      not draws.is_empty() and along(draws[0].group) == along(waiting[0])
     }
 
     if whole.first_width() > room { continue }
     stacked = whole.in_row_of(waiting[0])
     group = Group { ..stacked, count: stacked.fitting(room) }
     room -= group.width()
-    count = min(count, whole.count / group.count)
-    groups.push(group)
-    sources.push(index)
+    draws.push(Draw { group, source })
   }
 
-  length = groups.map(group => group.length()).max() else panic("any one piece fits in a row")
-  (Rows { count, length, groups }, sources)
+  draws
+}
+
+// How many rows like this one the waiting pieces are enough for.
+fn alike_row_count(draws: [Draw], waiting: [Group]) -> Count {
+  proved require are_drawn_from(draws, 1, waiting)
+  claim are_drawn_from(draws, result, waiting)
+
+  var count: Count = units.largest
+  for nth, draw in draws {
+    invariant every at in 0..nth {
+      count * draws[at].group.count <= waiting[draws[at].source].count
+    }
+
+    count = min(count, waiting[draw.source].count / draw.group.count)
+  }
+
+  count
+}
+
+// With many sizes, a row takes from very few of the groups, so the rest are left where they are.
+fn take_out(edit waiting: List<Group>, draws: [Draw], row_count: Count) {
+  proved require are_drawn_from(draws, row_count, waiting)
+  claim every group in waiting { is_part_of(group, old waiting) }
+  claim every cut: Int {
+    row_count * count_drawn(draws, cut) + count_in(waiting, cut) == count_in(old waiting, cut)
+  }
+
+  // Removing a group moves the later ones up, so going forwards would spoil the later sources.
+  for nth, draw in reverse draws {
+    invariant every at in 0..nth {
+      draws[at].source < waiting.size
+        and waiting[draws[at].source] == (old waiting)[draws[at].source]
+    }
+
+    invariant every cut: Int {
+      row_count * count_drawn(draws[nth..], cut) + count_in(waiting, cut)
+        == count_in(old waiting, cut)
+    }
+
+    left = waiting[draw.source].count - row_count * draw.group.count
+    if left > 0 { waiting[draw.source].count = left } else { _ = waiting.remove(draw.source) }
+  }
 }
 
 // The cloth that the rows take. It's exact, even where that's too long for a Total.
