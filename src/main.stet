@@ -1,8 +1,8 @@
 import cli
 import io
 import system
+import ./comparison
 import ./old_estimate { NoEstimate }
-import ./purchase
 import ./report
 import ./shopping
 import ./workshop { Refusal }
@@ -21,7 +21,7 @@ fn run(options: Options) {
   page = if options.buy {
     report.shopping_list(shopping.list(job))
   } else {
-    report.write(job, purchase.compare(job), options.all_rows)
+    report.write(job, comparison.compare(job), options.all_rows)
   }
 
   io.write_stdout(page)

@@ -2,19 +2,23 @@
 // a terminal.
 import printf
 import unicode
+import ./comparison { Comparison }
 import ./cutting_list { Cut }
+import ./cutting_plan { Plan }
 import ./cutting_rows { Group, Rows }
 import ./lengths { Lengths }
-import ./purchase { Plan, Purchase }
 import ./shopping { Item }
 import ./shortfall
 import ./units { in_centimeters, in_meters }
 import ./workshop { Workshop }
 
 // Without `all_rows`, only the colors that are short have their rows shown.
-pub fn write(job: Workshop, purchases: [Purchase], all_rows: Bool) -> Text {
-  var sections: List<Text> = [comparison(purchases), short_orders(job.orders.keys(), purchases)]
-  for each in purchases {
+pub fn write(job: Workshop, comparisons: [Comparison], all_rows: Bool) -> Text {
+  var sections: List<Text> = [
+    lengths_by_color(comparisons),
+    short_orders(job.orders.keys(), comparisons),
+  ]
+  for each in comparisons {
     if each.is_short() or (all_rows and not each.plan.rows.is_empty()) {
       sections.push(cutting_rows(each))
     }
@@ -27,9 +31,9 @@ pub fn write(job: Workshop, purchases: [Purchase], all_rows: Bool) -> Text {
   sections.join("\n")
 }
 
-fn comparison(purchases: [Purchase]) -> Text {
+fn lengths_by_color(comparisons: [Comparison]) -> Text {
   var lines: List<List<Text>> = [["Color", "Old estimate", "Cutting length", "Difference"]]
-  for each in purchases {
+  for each in comparisons {
     difference = in_meters((each.plan.length - each.old_length).abs())
     lines.push([
       each.plan.color,
@@ -42,9 +46,9 @@ fn comparison(purchases: [Purchase]) -> Text {
   unicode.format_table(lines, [:left, :right, :right, :right])
 }
 
-fn cutting_rows(purchase: Purchase) -> Text {
-  plan = purchase.plan
-  parts = shortfall.split(plan.rows, purchase.old_length)
+fn cutting_rows(compared: Comparison) -> Text {
+  plan = compared.plan
+  parts = shortfall.split(plan.rows, compared.old_length)
   var listing = RowListing.new()
   for rows in parts.covered { listing.add(rows, plan.cuts) }
   covered_lines = listing.lines.size
@@ -52,10 +56,10 @@ fn cutting_rows(purchase: Purchase) -> Text {
 
   table = listing.table()
   var lines = table.lines().map(line => copy line)
-  if purchase.is_short() {
+  if compared.is_short() {
     lines.insert(
       covered_lines,
-      "--- the old estimate runs out at {in_meters(purchase.old_length)} ---",
+      "--- the old estimate runs out at {in_meters(compared.old_length)} ---",
     )
   }
 
@@ -119,9 +123,9 @@ fn placement(group: Group) -> List<Text> {
   if notes.is_empty() { [size] } else { [size, notes.join(", ")] }
 }
 
-fn short_orders(orders: [Text], purchases: [Purchase]) -> Text {
+fn short_orders(orders: [Text], comparisons: [Comparison]) -> Text {
   var by_order = Map.of(orders, order => (copy order, List<List<Text>>()))
-  for each in purchases {
+  for each in comparisons {
     plan = each.plan
     for loss in each.losses() {
       edit lines = by_order.get(loss.order) else panic("the pieces came from these orders")

@@ -11,7 +11,7 @@ import ./workshop { Fabric, Order, Refusal, Ruffle, SkirtSize, Tier, Workshop }
 
 fn report_on(source: [u8]) -> Text {
   job = workshop.read(source)
-  write(job, purchase.compare(job), all_rows: true)
+  write(job, comparison.compare(job), all_rows: true)
 }
 
 fn shopping_list_for(source: [u8]) -> Text { shopping_list(shopping.list(workshop.read(source))) }
@@ -211,7 +211,7 @@ fn printed(job: Workshop, ends: Ends) -> Page? {
   if not job.fabrics.all((color, _) => model.can_cut(job, color)) { return none }
   if ends is some(percents) {
     var old_lengths = Map<Text, Size>()
-    for index, each in purchase.compare(job) {
+    for index, each in comparison.compare(job) {
       old_lengths[each.plan.color] = each.plan.length * percents[index] / 100
     }
 

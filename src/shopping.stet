@@ -1,6 +1,6 @@
 // For each color, says what to take from the shelf and what to buy.
+import ./cutting_plan { Plan }
 import ./lengths { Lengths, TooLong }
-import ./purchase { Plan }
 import ./supply { Supply }
 import ./units { in_centimeters }
 import ./workshop { Fabric, Refusal, Workshop }
@@ -55,7 +55,7 @@ pub fn Item.totals(self) -> Totals {
 
 // The item is for this fabric, and its lengths have each piece that the orders need exactly once.
 spec fn is_for(item: Item, job: Workshop, color: Str, fabric: Fabric) -> Bool {
-  purchase.is_for(item.plan, job, color, fabric)
+  cutting_plan.is_for(item.plan, job, color, fabric)
     and supply.is_supply_of(item.supply, fabric)
     and every index, cut in item.plan.cuts { lengths.pieces_on(item.used, index) == cut.count }
 }
@@ -75,7 +75,7 @@ pub fn list(job: Workshop) -> List<Item> {
 fn item_for(job: Workshop, color: Str, fabric: Fabric) -> Item {
   claim if succeeds { is_for(result, job, color, fabric) }
 
-  plan = purchase.plan_color(job, color, fabric)
+  plan = cutting_plan.plan_color(job, color, fabric)
   available = supply.of(fabric)
   used = lengths.fill(plan.rows, available) catch too_long {
     label = plan.cuts[too_long.first.cut].label()

@@ -55,7 +55,7 @@ test "a refusal names the piece to blame, and for a bolt, only changes that suit
     expect named.size == 1 and message.contains(color)
     if not model.can_cut(job, color) { continue }
 
-    plan = purchase.plan_color(job, color, sold)
+    plan = cutting_plan.plan_color(job, color, sold)
     row = plan.rows.first_where(rows => rows.length > bolt) else panic("every row fits a bolt")
     first = row.groups[0]
     expect named == [plan.cuts[first.cut].label()] and first.length() == row.length
@@ -69,7 +69,10 @@ test "a refusal names the piece to blame, and for a bolt, only changes that suit
     expect message.contains("one_piece") == (is_sideways and not is_segment)
 
     // Marking the fabric one-way is suggested just when it would get this piece onto a bolt.
-    one_way = purchase.plan_color(job, color, Fabric { ..sold, one_way: true }).rows catch _ { [] }
+    one_way = cutting_plan.plan_color(job, color, Fabric { ..sold, one_way: true }).rows catch _ {
+      []
+    }
+
     upright =
       one_way.flat_map(rows => copy rows.groups).first_where(group => group.cut == first.cut)
     expect message.contains("one_way") == (upright is some(group) and group.length() <= bolt)

@@ -1,10 +1,9 @@
-// For each color, sets the cloth that its rows take beside what the old estimator would have
-// bought.
+// Plans the cutting of one color: its pieces, their rows and the cloth that those take. Both the
+// report and --buy start from this.
 import ./cutting_list { Cut, Piece }
 import ./cutting_rows { Rows }
 import ./layout { Cloth }
-import ./old_estimate
-import ./shortfall { Loss }
+import ./shortfall
 import ./units { Total }
 import ./workshop { Fabric, Refusal, Workshop }
 
@@ -24,49 +23,12 @@ pub type Plan {
   // Whoever buys this length can cut every row, with nothing over.
   claim @length == cutting_rows.cloth_taken(@rows)
 
-pub data Purchase { plan: Plan, old_length: Size }
-
-pub fn Purchase.is_short(self) -> Bool {
-  claim result == (cutting_rows.cloth_taken(@plan.rows) > @old_length)
-
-  @old_length < @plan.length
-}
-
-// What the orders would have lacked, had the old estimate been bought.
-pub fn Purchase.losses(self) -> List<Loss> {
-  claim shortfall.are_the_losses(result, @plan.cuts, @plan.rows, @old_length)
-  claim result.is_empty() == not @is_short()
-
-  shortfall.losses(@plan.cuts, @plan.rows, @old_length)
-}
-
 // The plan is for this fabric, and for all that the job's orders need of it.
 pub spec fn is_for(plan: Plan, job: Workshop, color: Str, fabric: Fabric) -> Bool {
   plan.color == color
     and plan.cloth.usable_width == fabric.width_cm.units - 2 * fabric.selvage_cm.units
     and plan.cloth.is_one_way == fabric.one_way
     and cutting_list.is_list_for(plan.cuts, job, color, plan.cloth.usable_width)
-}
-
-pub fn compare(job: Workshop) -> List<Purchase> {
-  // Each fabric is bought once, by its own plan.
-  claim if succeeds {
-    result.size == job.fabrics.size and every index, entry in job.fabrics.entry_list() {
-      is_for(result[index].plan, job, entry.key, entry.value)
-    }
-  }
-
-  // The plans come first, so that Python never sees a job that's too large to count.
-  var plans = List<Plan>()
-  for color, fabric in job.fabrics { plans.push(plan_color(job, color, fabric)) }
-
-  old_lengths = old_estimate.purchases(job)
-  var purchases = List<Purchase>()
-  for index, plan in take plans {
-    purchases.push(Purchase { plan, old_length: old_lengths[index] })
-  }
-
-  purchases
 }
 
 pub fn plan_color(job: Workshop, color: Str, fabric: Fabric) -> Plan {

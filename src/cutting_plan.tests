@@ -1,29 +1,18 @@
 import math
 import ./circle
-import ./cutting_list { Piece }
 import ./jobs { JobChoice }
 import ./model
-import ./old_estimate { OldEstimator }
-import ./samples { one_piece_job_with, small_job, small_job_with }
-import ./shortfall
+import ./old_estimate
+import ./samples { one_piece_job_with, small_job_with }
 
-// Red has twelve segments in rows of their own. Gold has twelve full strips, and three short ones
-// that take two more rows.
-test "each color's rows are set beside its old estimate" {
-  purchases = compare(workshop.read(small_job))
-  expect purchases.map(each => (each.plan.color, each.old_length, each.plan.length))
-    == [("red", 1940, 12 * 457), ("gold", 2550, 14 * 180)]
-  expect purchases.map(each => each.is_short()) == [true, false]
-}
-
-test "exactly enough isn't short, and a millimeter less is" {
-  OldEstimator.estimate.answer_next(:ok(Map.of_pairs([("red", 5484), ("gold", 2519)])))
-  expect compare(workshop.read(small_job)).map(each => each.is_short()) == [false, true]
+fn plan_red(source: Str) -> Plan {
+  job = workshop.read(source)
+  plan_color(job, "red", model.fabric_in(job, "red"))
 }
 
 test "a segment that doesn't fit is refused" {
-  job = workshop.read(small_job_with(`"width_cm": 140`, `"width_cm": 79.1`))
-  expect compare(job) fails Refusal {
+  source = small_job_with(`"width_cm": 140`, `"width_cm": 79.1`)
+  expect plan_red(source) fails Refusal {
     message: "the M flare is 75.2 x 45.7 cm, and doesn't fit on red (75.1 cm usable, one way): "
       + "use more segments or wider fabric",
   }
@@ -52,13 +41,7 @@ test "a band that can't be cut in one piece is refused, with what would let it l
     ),
   )
   source = one_piece_job_with([("[5]", "[{depth}]"), ("false", one_way)])
-  expect compare(workshop.read(source)) fails Refusal { message: refusal } and refusal == message
-}
-
-test "a total that's too long to count is refused before Python sees it" {
-  source = small_job_with("[40, 15]", "[40, 99000000]").replace(`"M": 2`, `"M": 2000000`)
-  expect compare(workshop.read(source)) fails Refusal { message: "there's too much gold to count" }
-  expect OldEstimator.estimate never called
+  expect plan_red(source) fails Refusal { message: refusal } and refusal == message
 }
 
 // The rest of this file makes up whole jobs, and checks their rows against the spec's own words.
@@ -167,25 +150,5 @@ test "one_piece changes neither the old estimate nor the pieces of other tiers" 
     })
 
     expect others[0] == others[1]
-  }
-}
-
-test "the cloth holds the area that Python counted, and orders are short when it is" (
-  choice: JobChoice,
-) {
-  job = choice.job()
-  if not job.fabrics.all((color, _) => model.can_cut(job, color)) {
-    expect compare(job) fails Refusal { .. }
-    return
-  }
-
-  for each in compare(job) {
-    plan = each.plan
-    width = (job.fabrics.get(plan.color) else panic("the job has that color")).width_cm.units
-
-    // This undoes the old estimate's rounding to a centimeter, and its tenth.
-    expect 11 * plan.length * plan.cloth.usable_width >= 10 * (each.old_length - 10) * width
-    expect each.is_short() == not shortfall.losses(plan.cuts, plan.rows, each.old_length).is_empty()
-    expect shortfall.losses(plan.cuts, plan.rows, plan.length) == []
   }
 }
