@@ -15,7 +15,7 @@ pub type Plan {
   pub readonly length: Total,
 }
   // The rows have each order's pieces exactly once, in the measurements that the list gives.
-  claim shortfall.is_plan_for(@rows, @cuts)
+  claim shortfall.is_layout_of(@rows, @cuts)
   claim every rows in @rows {
     cutting_rows.is_snug(rows, @cloth.usable_width)
       and every group in rows.groups { layout.is_faithful(group, @cuts, @cloth) }

@@ -12,6 +12,7 @@ pub type Facing = upright | head_to_tail | sideways
 pub data Group { cut: Size, piece: Piece, facing: Facing, count: Count, per_stack: Count = 1 }
 
 // `count` alike rows, one after another, that each take `length` of cloth and hold all of `groups`.
+// A list of these, in the order that they're cut, is called a layout.
 pub data Rows { count: Count, length: Length, groups: List<Group> }
 
 // What each piece takes along the fabric.
@@ -70,11 +71,11 @@ pub spec fn count_in(groups: [Group], cut: Int) -> Int {
   groups.sum(group => if group.cut == cut { group.count } else { 0 })
 }
 
-pub spec fn times_placed(plan: [Rows], cut: Int) -> Int {
-  plan.sum(rows => rows.count * count_in(rows.groups, cut))
+pub spec fn times_placed(layout: [Rows], cut: Int) -> Int {
+  layout.sum(rows => rows.count * count_in(rows.groups, cut))
 }
 
-pub spec fn cloth_taken(plan: [Rows]) -> Int { plan.sum(rows => rows.count * rows.length) }
+pub spec fn cloth_taken(layout: [Rows]) -> Int { layout.sum(rows => rows.count * rows.length) }
 
 // No piece runs past the end of its row, even at the top of a stack.
 pub spec fn holds_its_stacks(rows: Rows) -> Bool {
@@ -125,20 +126,20 @@ pub fn fill_rows(groups: [Group], usable_width: Length) -> List<Rows> {
   }
 
   var waiting = groups.sorted_by(group => (-group.length(), -group.first_width()))
-  var plan = List<Rows>()
+  var layout = List<Rows>()
   while not waiting.is_empty() {
     invariant every cut: Int {
-      times_placed(plan, cut) + count_in(waiting, cut) == count_in(groups, cut)
+      times_placed(layout, cut) + count_in(waiting, cut) == count_in(groups, cut)
     }
 
     invariant every group in waiting {
       is_part_of(group, groups) and group.first_width() <= usable_width
     }
 
-    plan.push(take_rows(edit waiting, usable_width))
+    layout.push(take_rows(edit waiting, usable_width))
   }
 
-  plan
+  layout
 }
 
 // Fills one row from the front of `waiting`, and takes out the pieces for as many like it as it
@@ -234,8 +235,8 @@ fn take_out(edit waiting: List<Group>, draws: [Draw], row_count: Count) {
 }
 
 // The cloth that the rows take. It's exact, even where that's too long for a Total.
-pub fn total_length(plan: [Rows]) -> i128 {
-  claim result == cloth_taken(plan)
+pub fn total_length(layout: [Rows]) -> i128 {
+  claim result == cloth_taken(layout)
 
-  plan.sum(rows => i128(rows.count * rows.length))
+  layout.sum(rows => i128(rows.count * rows.length))
 }

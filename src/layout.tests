@@ -20,22 +20,22 @@ fn plain(usable_width: Length) -> Cloth { Cloth { usable_width, is_one_way: fals
 
 fn one_way(usable_width: Length) -> Cloth { Cloth { usable_width, is_one_way: true } }
 
-fn facings(plan: [Rows]) -> List<Facing> {
-  plan.flat_map(rows => rows.groups.map(group => group.facing))
+fn facings(layout: [Rows]) -> List<Facing> {
+  layout.flat_map(rows => rows.groups.map(group => group.facing))
 }
 
 // Lists every row, as the cutting list position of each piece in it.
-fn each_row(plan: [Rows]) -> List<List<Size>> {
-  plan.flat_map(rows => {
+fn each_row(layout: [Rows]) -> List<List<Size>> {
+  layout.flat_map(rows => {
     List.filled(rows.count, rows.groups.flat_map(group => List.filled(group.count, group.cut)))
   })
 }
 
 test "short pieces fill the gaps beside long ones" {
-  plan = lay_out([strips(3, 300, 100), strips(5, 600, 400)], plain(1500))
-  expect each_row(plan) == [[1, 1, 0], [1, 1, 0], [1, 0]]
-  expect plan.map(rows => rows.count) == [2, 1]
-  expect total_length(plan) == 1200
+  layout = lay_out([strips(3, 300, 100), strips(5, 600, 400)], plain(1500))
+  expect each_row(layout) == [[1, 1, 0], [1, 1, 0], [1, 0]]
+  expect layout.map(rows => rows.count) == [2, 1]
+  expect total_length(layout) == 1200
 }
 
 test "a piece may take the whole usable width, but no more" {
@@ -49,9 +49,9 @@ test "no pieces take no cloth" {
 }
 
 test "a billion pieces are counted, and not listed" {
-  plan = lay_out([strips(1_000_000_000, 500, 100)], plain(1500))
-  expect plan.map(rows => rows.count) == [333_333_333, 1]
-  expect total_length(plan) == 33_333_333_400
+  layout = lay_out([strips(1_000_000_000, 500, 100)], plain(1500))
+  expect layout.map(rows => rows.count) == [333_333_333, 1]
+  expect total_length(layout) == 33_333_333_400
   expect total_length(lay_out([strips(1_000_000_000, 1500, 1_000_000_000)], plain(1500)))
     == 1_000_000_000 * 1_000_000_000
 }
@@ -79,9 +79,9 @@ test "segments aren't turned for nothing, and strips aren't turned at all" {
 
 // Sideways, all thirteen would fit in one row.
 test "a whole strip that fits across isn't turned, even to save cloth" {
-  plan = lay_out([whole_strips(13, each(600, 1100), 80)], each(plain(1100), one_way(1100)))
-  expect facings(plan) == [:upright]
-  expect total_length(plan) == 13 * 80
+  layout = lay_out([whole_strips(13, each(600, 1100), 80)], each(plain(1100), one_way(1100)))
+  expect facings(layout) == [:upright]
+  expect total_length(layout) == 13 * 80
 }
 
 test "a whole strip that's too long lies sideways if its depth fits, except on one-way fabric" {
@@ -91,8 +91,8 @@ test "a whole strip that's too long lies sideways if its depth fits, except on o
 }
 
 test "a billion pieces may be in one stack" {
-  plan = lay_out([whole_strips(1, 1_000_000_000, 1), strips(1_000_000_000, 1, 1)], plain(2))
-  expect plan.map(rows => rows.groups.map(group => group.deepest_stack())) == [[1, 1_000_000_000]]
+  layout = lay_out([whole_strips(1, 1_000_000_000, 1), strips(1_000_000_000, 1, 1)], plain(2))
+  expect layout.map(rows => rows.groups.map(group => group.deepest_stack())) == [[1, 1_000_000_000]]
 }
 
 type Few = Int where 1 <= it <= 12
@@ -116,10 +116,10 @@ fn first_fit(cuts: [Cut], usable_width: Int) -> List<List<Size>> {
 
 test "the rows are those of placing one piece at a time" (kinds: List<(Few, Few, Few)>) {
   cuts = kinds.map(((count, width, length)) => strips(count, width, length))
-  plan = lay_out(cuts, plain(12))
+  layout = lay_out(cuts, plain(12))
   expected = first_fit(cuts, 12)
-  expect each_row(plan) == expected
-  expect total_length(plan) == expected.sum(row => cuts[row[0]].piece.length)
+  expect each_row(layout) == expected
+  expect total_length(layout) == expected.sum(row => cuts[row[0]].piece.length)
 }
 
 // What this many pieces take across the fabric, side by side, and what they take along it.
@@ -159,9 +159,9 @@ test "segments face the way that takes the least cloth, and are turned no furthe
             continue
           }
 
-          plan = lay_out([cut], plain(6))
-          expect facings(plan).all(facing => facing == best)
-          expect total_length(plan) == cloth_alone(cut, best, 6)
+          layout = lay_out([cut], plain(6))
+          expect facings(layout).all(facing => facing == best)
+          expect total_length(layout) == cloth_alone(cut, best, 6)
         }
       }
     }
@@ -170,8 +170,8 @@ test "segments face the way that takes the least cloth, and are turned no furthe
 
 // Upright, the segment would be the wider one.
 test "of two pieces that are equally long as they lie, the wider goes first" {
-  plan = lay_out([segments(1, 1600, 500, 1600), strips(1, 900, 1600)], plain(1480))
-  expect each_row(plan) == [[1, 0]]
+  layout = lay_out([segments(1, 1600, 500, 1600), strips(1, 900, 1600)], plain(1480))
+  expect each_row(layout) == [[1, 0]]
 }
 
 // Alone, eight segments take 7 sideways and 8 upright. But only upright is there room for the
@@ -181,9 +181,9 @@ test "segments go back upright if that's shorter, but not on a tie or if they're
   expect facings(lay_out([narrow, strips(4, 4, 1)], plain(11))).all(facing => facing is :upright)
   expect facings(lay_out([narrow, strips(2, 4, 1)], plain(11))) == [:sideways, :upright]
 
-  plan = lay_out([narrow, strips(4, 4, 1), segments(1, 12, 11, 12)], plain(11))
-  expect facings(plan) == [:sideways, :upright, :upright, :upright]
-  expect total_length(plan) == 12 + 8
+  layout = lay_out([narrow, strips(4, 4, 1), segments(1, 12, 11, 12)], plain(11))
+  expect facings(layout) == [:sideways, :upright, :upright, :upright]
+  expect total_length(layout) == 12 + 8
 }
 
 // The rest of this file lays small, crowded cases of every kind of piece one piece at a time.
@@ -270,10 +270,10 @@ test "no piece waits for a later row if an earlier one has room for it" (choices
   upright = one_by_one(cuts, facing, usable_width)
   is_shorter = upright.sum(row => row.length) < turned.sum(row => row.length)
   expected = if is_shorter { upright } else { turned }
-  plan = lay_out(cuts, plain(usable_width))
-  expect each_row(plan) == expected.map(row => row.places.flat_map(stack => copy stack))
-  expect total_length(plan) == expected.sum(row => row.length)
-  for group in plan.flat_map(rows => copy rows.groups) {
+  layout = lay_out(cuts, plain(usable_width))
+  expect each_row(layout) == expected.map(row => row.places.flat_map(stack => copy stack))
+  expect total_length(layout) == expected.sum(row => row.length)
+  for group in layout.flat_map(rows => copy rows.groups) {
     expect group.facing
       == if is_shorter { facing[group.cut] } else { thriftiest(cuts[group.cut], usable_width) }
   }

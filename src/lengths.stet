@@ -21,12 +21,12 @@ pub fn Lengths.taken(self) -> Total {
 }
 
 fn taken_by(rows: [Rows]) -> Total {
-  Total.of(total_length(rows)) else panic("these are part of a plan whose length was counted")
+  Total.of(total_length(rows)) else panic("these are part of a Plan whose length was counted")
 }
 
 // How many rows are just like one of `row`.
-spec fn copies_in(plan: [Rows], row: Rows) -> Int {
-  plan.sum(rows => if rows.length == row.length and rows.groups == row.groups {
+spec fn copies_in(layout: [Rows], row: Rows) -> Int {
+  layout.sum(rows => if rows.length == row.length and rows.groups == row.groups {
     rows.count
   } else {
     0
@@ -41,13 +41,13 @@ spec fn copies_on(used: [Lengths], row: Rows) -> Int {
   used.sum(each => each.count * copies_in(each.rows, row))
 }
 
-// Each of the plan's rows, and so each piece, is on one length or in `rest`. Nothing else is.
-pub spec fn accounts_for(plan: [Rows], used: [Lengths], rest: [Rows]) -> Bool {
+// Each of the layout's rows, and so each piece, is on one length or in `rest`. Nothing else is.
+pub spec fn accounts_for(layout: [Rows], used: [Lengths], rest: [Rows]) -> Bool {
   (every row: Rows {
-    copies_on(used, row) + copies_in(rest, row) == copies_in(plan, row)
+    copies_on(used, row) + copies_in(rest, row) == copies_in(layout, row)
   })
     and every cut: Int {
-      pieces_on(used, cut) + times_placed(rest, cut) == times_placed(plan, cut)
+      pieces_on(used, cut) + times_placed(rest, cut) == times_placed(layout, cut)
     }
 }
 
@@ -93,20 +93,20 @@ pub spec fn spares_last_bolt(used: [Lengths], supply: Supply) -> Bool {
 }
 
 // Returns the lengths that are used, in the order that they're filled.
-pub fn fill(plan: [Rows], supply: Supply) -> List<Lengths> {
-  claim if succeeds { accounts_for(plan, result, []) }
+pub fn fill(layout: [Rows], supply: Supply) -> List<Lengths> {
+  claim if succeeds { accounts_for(layout, result, []) }
   claim if succeeds {
     every each in result { holds_its_rows(each, supply) and is_supplied(each, supply) }
   }
 
   claim if succeeds { is_in_order(result) and spares_last_bolt(result, supply) }
   claim if fails {
-    supply.bolt is some(bolt) and any rows in plan { rows.length > after_wash(bolt, supply) }
+    supply.bolt is some(bolt) and any rows in layout { rows.length > after_wash(bolt, supply) }
   }
 
-  var waiting = copy plan, used = List<Lengths>()
+  var waiting = copy layout, used = List<Lengths>()
   for index, unwashed in supply.shelf {
-    invariant accounts_for(plan, used, waiting)
+    invariant accounts_for(layout, used, waiting)
     invariant every each in used {
       holds_its_rows(each, supply)
         and is_supplied(each, supply)
@@ -124,9 +124,9 @@ pub fn fill(plan: [Rows], supply: Supply) -> List<Lengths> {
   used + buy(waiting, supply)
 }
 
-fn buy(plan: [Rows], supply: Supply) -> List<Lengths> {
-  require not plan.is_empty()
-  claim if succeeds { accounts_for(plan, result, []) }
+fn buy(layout: [Rows], supply: Supply) -> List<Lengths> {
+  require not layout.is_empty()
+  claim if succeeds { accounts_for(layout, result, []) }
   claim if succeeds {
     every each in result {
       holds_its_rows(each, supply) and is_supplied(each, supply) and each.source is not :shelf(_)
@@ -138,10 +138,10 @@ fn buy(plan: [Rows], supply: Supply) -> List<Lengths> {
   }
 
   claim fails
-    == (supply.bolt is some(bolt) and any rows in plan { rows.length > after_wash(bolt, supply) })
+    == (supply.bolt is some(bolt) and any rows in layout { rows.length > after_wash(bolt, supply) })
 
-  bolt = supply.bolt else return [cut_for(plan, supply)]
-  var bought = whole_bolts(plan, bolt, supply.washed(bolt))
+  bolt = supply.bolt else return [cut_for(layout, supply)]
+  var bought = whole_bolts(layout, bolt, supply.washed(bolt))
   last = bought.pop() else panic("there's at least one row")
   cut = cut_for(last.rows, supply)
   if cut.unwashed >= bolt { return bought + [last] }
@@ -153,9 +153,9 @@ fn cut_for(rows: [Rows], supply: Supply) -> Lengths {
   Lengths { source: :cut, count: 1, unwashed: supply.cut_length(taken_by(rows)), rows }
 }
 
-fn whole_bolts(plan: [Rows], bolt: Length, washed_bolt: Size) -> List<Lengths> {
-  claim fails == any rows in plan { rows.length > washed_bolt }
-  claim if succeeds { accounts_for(plan, result, []) }
+fn whole_bolts(layout: [Rows], bolt: Length, washed_bolt: Size) -> List<Lengths> {
+  claim fails == any rows in layout { rows.length > washed_bolt }
+  claim if succeeds { accounts_for(layout, result, []) }
   claim if succeeds {
     every each in result {
       each.source is :bolt
@@ -165,13 +165,13 @@ fn whole_bolts(plan: [Rows], bolt: Length, washed_bolt: Size) -> List<Lengths> {
     }
   }
 
-  if plan.first_where(rows => rows.length > washed_bolt) is some(rows) {
+  if layout.first_where(rows => rows.length > washed_bolt) is some(rows) {
     fail TooLong { row_length: rows.length, first: rows.groups[0], washed_bolt }
   }
 
-  var waiting = copy plan, bolts = List<Lengths>()
+  var waiting = copy layout, bolts = List<Lengths>()
   while not waiting.is_empty() {
-    invariant accounts_for(plan, bolts, waiting)
+    invariant accounts_for(layout, bolts, waiting)
     invariant every rows in waiting { rows.length <= washed_bolt }
 
     (count, rows) = take_alike(edit waiting, washed_bolt, at_most: units.largest)
@@ -230,10 +230,10 @@ fn take_alike(edit waiting: List<Rows>, washed: Size, at_most: Count) -> (Count,
 }
 
 // The cloth that's taken by `per_length` of each of the rows.
-spec fn cloth_for(plan: [Rows], per_length: [Size]) -> Int {
+spec fn cloth_for(layout: [Rows], per_length: [Size]) -> Int {
   last = per_length.size - 1
-  if last < 0 or last >= plan.size { return 0 }
-  cloth_for(plan, per_length[..last]) + per_length[last] * plan[last].length
+  if last < 0 or last >= layout.size { return 0 }
+  cloth_for(layout, per_length[..last]) + per_length[last] * layout[last].length
 }
 
 // Returns how many of each of the waiting rows go on the next length.

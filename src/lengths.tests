@@ -3,7 +3,7 @@ import ./cutting_rows { Group }
 import ./supply { Shrinkage }
 
 // Rows from their counts and lengths. Each kind has a piece of its own, to tell them apart by.
-fn plan_of(kinds: [(Count, Length)]) -> List<Rows> {
+fn layout_of(kinds: [(Count, Length)]) -> List<Rows> {
   List.filled_by(kinds.size, cut => {
     (count, length) = kinds[cut]
     piece = Piece { shape: :strip, width: 100, length }
@@ -14,7 +14,7 @@ fn plan_of(kinds: [(Count, Length)]) -> List<Rows> {
 const any_length = Supply { bolt: none, step: 1, shelf: [], shrinkage: 0 }
 
 fn filled(kinds: [(Count, Length)], supply: Supply) -> List<Text> {
-  fill(plan_of(kinds), supply).map(each => {
+  fill(layout_of(kinds), supply).map(each => {
     source = match each.source {
       :shelf(index) => "shelf {index}"
       :bolt => "{each.count} bolts"
@@ -89,8 +89,8 @@ data Choice {
   shrinkage: Shrinkage,
 }
 
-fn each_row(plan: [Rows]) -> List<Rows> {
-  plan.flat_map(rows => List.filled(rows.count, Rows { ..rows, count: 1 }))
+fn each_row(layout: [Rows]) -> List<Rows> {
+  layout.flat_map(rows => List.filled(rows.count, Rows { ..rows, count: 1 }))
 }
 
 fn each_length(used: [Lengths]) -> List<Lengths> {
@@ -116,8 +116,8 @@ fn fill_slowly(edit left: List<Rows>, unwashed: Int, supply: Supply) -> List<Row
 }
 
 // Returns none if the job is to be refused.
-fn one_by_one(plan: [Rows], supply: Supply) -> List<Lengths>? {
-  var left = each_row(plan), used = List<Lengths>()
+fn one_by_one(layout: [Rows], supply: Supply) -> List<Lengths>? {
+  var left = each_row(layout), used = List<Lengths>()
   for index, unwashed in supply.shelf {
     rows = fill_slowly(edit left, unwashed, supply)
     if rows.size > 0 {
@@ -145,7 +145,7 @@ fn one_by_one(plan: [Rows], supply: Supply) -> List<Lengths>? {
 
 test "the lengths are those of filling them one row at a time" (choice: Choice) {
   kinds = choice.kinds.filter_map(kind => kind)
-  plan = plan_of(kinds.map(((count, length)) => (Count(count), Length(length))))
+  layout = layout_of(kinds.map(((count, length)) => (Count(count), Length(length))))
   supply = Supply {
     bolt: choice.bolt.map(length => Length(length)),
     step: choice.step,
@@ -153,12 +153,12 @@ test "the lengths are those of filling them one row at a time" (choice: Choice) 
     shrinkage: choice.shrinkage,
   }
 
-  expected = one_by_one(plan, supply) else {
-    expect fill(plan, supply) fails TooLong { .. }
+  expected = one_by_one(layout, supply) else {
+    expect fill(layout, supply) fails TooLong { .. }
     return
   }
 
-  used = fill(plan, supply)
+  used = fill(layout, supply)
   expect each_length(used) == expected
 
   // Whole bolts with the same rows are counted together.

@@ -23,34 +23,35 @@ pub data Split { covered: List<Rows>, beyond: List<Rows> }
 spec data Row { length: Length, groups: List<Group> }
 
 // The rows one by one, however the alike ones are counted together.
-spec fn each_row(plan: [Rows]) -> [Row] {
-  plan.flat_map(rows => range_list(0, rows.count)
+spec fn each_row(layout: [Rows]) -> [Row] {
+  layout.flat_map(rows => range_list(0, rows.count)
     .map(_ => Row { length: rows.length, groups: rows.groups }))
 }
 
-pub fn split(plan: [Rows], bought: Size) -> Split {
+pub fn split(layout: [Rows], bought: Size) -> Split {
   // They're the same rows in the same order, so no piece is lost or doubled.
-  claim each_row(result.covered) + each_row(result.beyond) == each_row(plan)
+  claim each_row(result.covered) + each_row(result.beyond) == each_row(layout)
   claim every cut: Int {
-    times_placed(result.covered, cut) + times_placed(result.beyond, cut) == times_placed(plan, cut)
+    times_placed(result.covered, cut) + times_placed(result.beyond, cut)
+      == times_placed(layout, cut)
   }
 
-  claim cloth_taken(result.covered) + cloth_taken(result.beyond) == cloth_taken(plan)
+  claim cloth_taken(result.covered) + cloth_taken(result.beyond) == cloth_taken(layout)
   claim cloth_taken(result.covered) <= bought
-  claim result.beyond.is_empty() == (cloth_taken(plan) <= bought)
+  claim result.beyond.is_empty() == (cloth_taken(layout) <= bought)
   claim if result.beyond.first() is some(next) {
     cloth_taken(result.covered) + next.length > bought
   }
 
   var covered = List<Rows>(), beyond = List<Rows>(), cloth_left: Int = bought
-  for index, rows in plan {
-    invariant cloth_left == bought - cloth_taken(plan[..index])
-    invariant cloth_taken(covered) + cloth_taken(beyond) == cloth_taken(plan[..index])
+  for index, rows in layout {
+    invariant cloth_left == bought - cloth_taken(layout[..index])
+    invariant cloth_taken(covered) + cloth_taken(beyond) == cloth_taken(layout[..index])
     invariant cloth_taken(covered) <= bought and beyond.is_empty() == (cloth_left >= 0)
     invariant if beyond.first() is some(next) { cloth_taken(covered) + next.length > bought }
-    invariant each_row(covered) + each_row(beyond) == each_row(plan[..index])
+    invariant each_row(covered) + each_row(beyond) == each_row(layout[..index])
     invariant every cut: Int {
-      times_placed(covered, cut) + times_placed(beyond, cut) == times_placed(plan[..index], cut)
+      times_placed(covered, cut) + times_placed(beyond, cut) == times_placed(layout[..index], cut)
     }
 
     whole = whole_within(rows.count, rows.length, cloth_left)
@@ -84,21 +85,21 @@ spec fn pieces_from(rows: Rows, groups: [Group], cut: Int, cloth_left: Int) -> I
 }
 
 // How many pieces from this position in the cutting list end within the cloth.
-spec fn pieces_within(plan: [Rows], cut: Int, bought: Int) -> Int {
+spec fn pieces_within(layout: [Rows], cut: Int, bought: Int) -> Int {
   claim result >= 0
 
-  rows = plan.last() else return 0
-  earlier = plan[..plan.size - 1]
+  rows = layout.last() else return 0
+  earlier = layout[..layout.size - 1]
   pieces_within(earlier, cut, bought)
     + pieces_from(rows, rows.groups, cut, bought - cloth_taken(earlier))
 }
 
 // The rows hold just what the orders want, and are no longer than their pieces.
-pub spec fn is_plan_for(plan: [Rows], cuts: [Cut]) -> Bool {
+pub spec fn is_layout_of(layout: [Rows], cuts: [Cut]) -> Bool {
   (every index, cut in cuts {
-    times_placed(plan, index) == cut.shares.sum(share => share.pieces)
+    times_placed(layout, index) == cut.shares.sum(share => share.pieces)
   })
-    and every rows in plan {
+    and every rows in layout {
       is_trimmed(rows) and every group in rows.groups { group.cut < cuts.size }
     }
 }
@@ -121,54 +122,54 @@ spec fn missing_from(found: [Loss], cut: Int) -> Int {
 }
 
 // Every order that would have lost a piece is named.
-spec fn names_every_loss(found: [Loss], cuts: [Cut], plan: [Rows], bought: Int) -> Bool {
+spec fn names_every_loss(found: [Loss], cuts: [Cut], layout: [Rows], bought: Int) -> Bool {
   every index, cut in cuts {
     every nth in 0..cut.shares.size {
-      if wanted_by(cut, nth + 1) > pieces_within(plan, index, bought) {
+      if wanted_by(cut, nth + 1) > pieces_within(layout, index, bought) {
         any loss in found {
-          loss.cut == index and is_loss_of(loss, cut, nth, pieces_within(plan, index, bought))
+          loss.cut == index and is_loss_of(loss, cut, nth, pieces_within(layout, index, bought))
         }
       }
     }
   }
 }
 
-spec fn names_no_other(found: [Loss], cuts: [Cut], plan: [Rows], bought: Int) -> Bool {
+spec fn names_no_other(found: [Loss], cuts: [Cut], layout: [Rows], bought: Int) -> Bool {
   every loss in found {
     loss.cut < cuts.size and any nth in 0..cuts[loss.cut].shares.size {
-      is_loss_of(loss, cuts[loss.cut], nth, pieces_within(plan, loss.cut, bought))
+      is_loss_of(loss, cuts[loss.cut], nth, pieces_within(layout, loss.cut, bought))
     }
   }
 }
 
-spec fn counts_each_piece_once(found: [Loss], cuts: [Cut], plan: [Rows], bought: Int) -> Bool {
+spec fn counts_each_piece_once(found: [Loss], cuts: [Cut], layout: [Rows], bought: Int) -> Bool {
   every index, cut in cuts {
     missing_from(found, index)
-      == max(0, cut.shares.sum(share => share.pieces) - pieces_within(plan, index, bought))
+      == max(0, cut.shares.sum(share => share.pieces) - pieces_within(layout, index, bought))
   }
 }
 
-pub spec fn are_the_losses(found: [Loss], cuts: [Cut], plan: [Rows], bought: Int) -> Bool {
-  names_every_loss(found, cuts, plan, bought)
-    and names_no_other(found, cuts, plan, bought)
-    and counts_each_piece_once(found, cuts, plan, bought)
+pub spec fn are_the_losses(found: [Loss], cuts: [Cut], layout: [Rows], bought: Int) -> Bool {
+  names_every_loss(found, cuts, layout, bought)
+    and names_no_other(found, cuts, layout, bought)
+    and counts_each_piece_once(found, cuts, layout, bought)
 }
 
 // Earlier orders get their pieces first, so the last ones bear the loss.
-pub fn losses(cuts: [Cut], plan: [Rows], bought: Size) -> List<Loss> {
-  proved require every rows in plan { holds_its_stacks(rows) }
-  claim are_the_losses(result, cuts, plan, bought)
+pub fn losses(cuts: [Cut], layout: [Rows], bought: Size) -> List<Loss> {
+  proved require every rows in layout { holds_its_stacks(rows) }
+  claim are_the_losses(result, cuts, layout, bought)
 
   // Nobody is told that their skirts are safe when the cloth is short, or alarmed when it isn't.
-  claim if is_plan_for(plan, cuts) { result.is_empty() == (cloth_taken(plan) <= bought) }
+  claim if is_layout_of(layout, cuts) { result.is_empty() == (cloth_taken(layout) <= bought) }
 
   var found = List<Loss>()
-  for index, pieces in pieces_cut(cuts.size, plan, bought) {
+  for index, pieces in pieces_cut(cuts.size, layout, bought) {
     // The cuts so far have all their missing pieces listed, and the rest have none yet.
     invariant every at in 0..cuts.size {
       missing_from(found, at)
         == if at < index {
-          max(0, cuts[at].shares.sum(share => share.pieces) - pieces_within(plan, at, bought))
+          max(0, cuts[at].shares.sum(share => share.pieces) - pieces_within(layout, at, bought))
         } else {
           0
         }
@@ -188,25 +189,25 @@ pub fn losses(cuts: [Cut], plan: [Rows], bought: Size) -> List<Loss> {
     }
   }
 
-  proof if is_plan_for(plan, cuts) { short_cloth_loses_a_piece(cuts, plan, bought) }
+  proof if is_layout_of(layout, cuts) { short_cloth_loses_a_piece(cuts, layout, bought) }
   found
 }
 
 // How many whole pieces the cloth gives, for each position in the cutting list. In the row where it
 // runs out, the shorter pieces may still fit, and so may the first few of a stack.
-fn pieces_cut(cut_count: Size, plan: [Rows], bought: Size) -> List<Int> {
-  proved require every rows in plan { holds_its_stacks(rows) }
+fn pieces_cut(cut_count: Size, layout: [Rows], bought: Size) -> List<Int> {
+  proved require every rows in layout { holds_its_stacks(rows) }
   claim result.size == cut_count
-  claim every cut, pieces in result { pieces == pieces_within(plan, cut, bought) }
+  claim every cut, pieces in result { pieces == pieces_within(layout, cut, bought) }
 
   var pieces = List.filled(cut_count, 0), cloth_left: Int = bought
-  for index, rows in plan {
-    invariant cloth_left == bought - cloth_taken(plan[..index])
+  for index, rows in layout {
+    invariant cloth_left == bought - cloth_taken(layout[..index])
 
     for at, group in rows.groups {
       invariant every cut in 0..cut_count {
         pieces[cut]
-          == pieces_within(plan[..index], cut, bought)
+          == pieces_within(layout[..index], cut, bought)
             + pieces_from(rows, rows.groups[..at], cut, cloth_left)
       }
 

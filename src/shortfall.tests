@@ -87,9 +87,9 @@ test "a sideways segment needs its width along the cloth" {
     }
 
     sideways = Group { cut: 0, piece, facing: :sideways, count: 2 }
-    plan = [Rows { count: 1, length: 900, groups: [sideways] }]
-    expect losses([segments], plan, width) == []
-    expect losses([segments], plan, width - 1)
+    layout = [Rows { count: 1, length: 900, groups: [sideways] }]
+    expect losses([segments], layout, width) == []
+    expect losses([segments], layout, width - 1)
       == [Loss { order: "Ana", cut: 0, missing: 2, needs: 2 }]
   }
 }
@@ -98,7 +98,9 @@ test "the losses from stacks are the pieces whose own ends are past the cloth" {
   (count, per_stack) = (Count(each(1..=7)), Count(each(1..=3)))
   pieces = 2 * count
   cut = Cut { ..sample_cuts()[1], count: pieces, shares: [Share { order: "Ana", pieces }] }
-  plan = [Rows { count: 2, length: 350, groups: [Group { ..one_strip(0, 100), count, per_stack }] }]
+  layout = [
+    Rows { count: 2, length: 350, groups: [Group { ..one_strip(0, 100), count, per_stack }] },
+  ]
   var ends = List<Int>()
   for start in [0, 350] {
     var end = start
@@ -110,6 +112,7 @@ test "the losses from stacks are the pieces whose own ends are past the cloth" {
   }
 
   for bought in 0..=700 {
-    expect losses([cut], plan, bought).sum(loss => loss.missing) == ends.count(end => end > bought)
+    expect losses([cut], layout, bought).sum(loss => loss.missing)
+      == ends.count(end => end > bought)
   }
 }

@@ -33,15 +33,15 @@ proof fn counts_rows(group: Group, count: Int, whole: Int, length: Int, cloth_le
   }
 }
 
-proof fn cloth_gives_all_or_less(plan: [Rows], cut: Int, bought: Int) {
-  require every rows in plan { is_trimmed(rows) }
-  claim pieces_within(plan, cut, bought) <= times_placed(plan, cut)
-  claim if cloth_taken(plan) <= bought {
-    pieces_within(plan, cut, bought) == times_placed(plan, cut)
+proof fn cloth_gives_all_or_less(layout: [Rows], cut: Int, bought: Int) {
+  require every rows in layout { is_trimmed(rows) }
+  claim pieces_within(layout, cut, bought) <= times_placed(layout, cut)
+  claim if cloth_taken(layout) <= bought {
+    pieces_within(layout, cut, bought) == times_placed(layout, cut)
   }
 
-  if plan.last() is some(rows) {
-    earlier = plan[..plan.size - 1]
+  if layout.last() is some(rows) {
+    earlier = layout[..layout.size - 1]
     cloth_gives_all_or_less(earlier, cut, bought)
     rows_give_all_or_less(rows, rows.groups, cut, bought - cloth_taken(earlier))
   }
@@ -80,26 +80,26 @@ proof fn group_gives_all_or_less(rows: Rows, group: Group, cloth_left: Int) {
 }
 
 // If the cloth is short, the longest piece in the last row is lost.
-proof fn short_cloth_loses_a_piece(cuts: [Cut], plan: [Rows], bought: Size) {
-  require is_plan_for(plan, cuts)
-  claim (cloth_taken(plan) <= bought) == every index, cut in cuts {
-    pieces_within(plan, index, bought) >= cut.shares.sum(share => share.pieces)
+proof fn short_cloth_loses_a_piece(cuts: [Cut], layout: [Rows], bought: Size) {
+  require is_layout_of(layout, cuts)
+  claim (cloth_taken(layout) <= bought) == every index, cut in cuts {
+    pieces_within(layout, index, bought) >= cut.shares.sum(share => share.pieces)
   }
 
   prove every index in 0..cuts.size {
-    if cloth_taken(plan) <= bought {
-      pieces_within(plan, index, bought) == times_placed(plan, index)
+    if cloth_taken(layout) <= bought {
+      pieces_within(layout, index, bought) == times_placed(layout, index)
     }
   } by {
-    cloth_gives_all_or_less(plan, index, bought)
+    cloth_gives_all_or_less(layout, index, bought)
   }
 
-  if cloth_taken(plan) > bought
-      and plan.last() is some(rows)
+  if cloth_taken(layout) > bought
+      and layout.last() is some(rows)
       and rows.groups.first_where(group => along(group) == rows.length) is some(longest) {
-    earlier = plan[..plan.size - 1]
+    earlier = layout[..layout.size - 1]
     cloth_gives_all_or_less(earlier, longest.cut, bought)
     rows_give_all_or_less(rows, rows.groups, longest.cut, bought - cloth_taken(earlier))
-    prove pieces_within(plan, longest.cut, bought) < times_placed(plan, longest.cut)
+    prove pieces_within(layout, longest.cut, bought) < times_placed(layout, longest.cut)
   }
 }
