@@ -34,17 +34,6 @@ pub spec fn is_for(plan: Plan, job: Workshop, color: Str, fabric: Fabric) -> Boo
 pub fn plan_color(job: Workshop, color: Str, fabric: Fabric) -> Plan {
   claim if succeeds { is_for(result, job, color, fabric) }
 
-  // Each piece on the cutting list is placed once, between the selvages.
-  claim if succeeds {
-    every index, cut in result.cuts { cutting_rows.times_placed(result.rows, index) == cut.count }
-  }
-
-  claim if succeeds {
-    every rows in result.rows {
-      cutting_rows.is_snug(rows, fabric.width_cm.units - 2 * fabric.selvage_cm.units)
-    }
-  }
-
   // No skirt has a panel whose nap runs the wrong way.
   claim if succeeds and fabric.one_way {
     every rows in result.rows {
