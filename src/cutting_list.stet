@@ -1,9 +1,10 @@
 // Lists the pieces that have to be cut from one fabric. Pieces for the same tier of the same size
 // are interchangeable, so they're pooled across orders.
 import ./circle
+import ./names { Name }
 import ./ruffle
 import ./units { Allowance, Count, Length }
-import ./workshop { Design, Fabric, Name, Order, Refusal, SkirtSize, Workshop }
+import ./workshop { Design, Fabric, Order, Refusal, SkirtSize, Workshop }
 
 // A whole strip is all of a `one_piece` tier, so it may be longer than the fabric is wide.
 pub type Shape = strip | whole_strip | segment(pitch: Length)

@@ -1,8 +1,9 @@
 // Makes up whole jobs for the generated tests. They're small, but they have narrow fabric and few
 // segments too, so some have to be refused.
+import ./names { Name }
 import ./units { Centimeters, Count, LengthCm }
 import ./workshop {
-  Circle, Design, Fabric, Name, Order, Ratio, Ruffle, ShrinkPercent, SkirtSize, Tier, Workshop,
+  Circle, Design, Fabric, Order, Ratio, Ruffle, ShrinkPercent, SkirtSize, Tier, Workshop,
 }
 
 type Few = Int where 0 <= it <= 3

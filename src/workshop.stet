@@ -1,23 +1,8 @@
 // The file that describes a job: one design, its sizes, the fabrics and the customers' orders.
 import json { Json }
 import unicode
+import ./names { Name }
 import ./units { AllowanceCm, Count, Length, LengthCm }
-
-// The report needs something to print, since it leaves a name out to mean "the same as above".
-pub type Name = Text where it.chars.any(char => is_visible(char)), "can't be blank"
-
-fn is_visible(char: Char) -> Bool {
-  not char.is_space() and not unicode.is_default_ignorable(char)
-}
-
-fn visible_part(text: Str) -> Text {
-  var visible = ""
-  for char in text.chars {
-    if is_visible(char) { visible.push_char(char) }
-  }
-
-  visible
-}
 
 // How many times longer a ruffle is than the edge that it's gathered onto.
 pub type Ratio = Decimal(2)
@@ -116,34 +101,8 @@ pub fn read(source: [u8]) -> Workshop {
   workshop
 }
 
-// Whoever reads the page couldn't tell such names apart.
-fn refuse_alike_names(section: Str, names: [Name]) {
-  var seen = Map<Text, Text>()
-  for name in names {
-    visible = visible_part(name)
-    if seen.get(visible) is some(earlier) {
-      fail Refusal {
-        message: "{section}: {spelled_out(earlier)} and {spelled_out(name)} are both {visible}, "
-          + "once spaces and invisible characters are left out",
-      }
-    }
-
-    seen[visible] = name
-  }
-}
-
-// Quotes a name, with a code for each character that its author couldn't otherwise find.
-fn spelled_out(name: Str) -> Text {
-  var spelled = ""
-  for char in name.chars {
-    if is_visible(char) or char == ' ' {
-      spelled.push_char(char)
-    } else {
-      spelled.add("<U+{Int(char).hex(4).upper_ascii()}>")
-    }
-  }
-
-  "\"{spelled}\""
+fn refuse_alike_names(section: Str, listed: [Name]) {
+  if names.first_clash(listed) is some(clash) { fail Refusal { message: "{section}: {clash}" } }
 }
 
 fn Workshop.fault_in(self, order: Order) -> Text? {
@@ -173,7 +132,9 @@ fn Workshop.has_alike_labels(self) -> Bool {
   var seen = Set<Text>()
   for size, _ in @sizes {
     for tier in @design.tiers {
-      if not seen.add(unicode.name_key(visible_part(label(size, tier.title())))) { return true }
+      if not seen.add(unicode.name_key(names.visible_part(label(size, tier.title())))) {
+        return true
+      }
     }
   }
 
