@@ -1,6 +1,7 @@
 // Lists the pieces that have to be cut from one fabric. Pieces for the same tier of the same size
 // are interchangeable, so they're pooled across orders.
 import ./circle
+import ./labels
 import ./names { Name }
 import ./ruffle
 import ./units { Allowance, Count, Length }
@@ -27,7 +28,7 @@ pub data Cut {
   shares: List<Share>,
 }
 
-pub fn Cut.label(self) -> Text { workshop.label(@size, @tier) }
+pub fn Cut.label(self) -> Text { labels.label(@size, @tier) }
 
 table Problem | message: Str {
   too_long    | "would be over 1,000 km long"
@@ -126,7 +127,7 @@ pub fn for_fabric(job: Workshop, color: Str, fabric: Fabric) -> List<Cut> {
     }
 
     more = tier_cuts(job, size, tier_index, wanted, fabric.usable_width()) catch problem {
-      label = workshop.label(size, job.design.tiers[tier_index].title())
+      label = labels.label(size, job.design.tiers[tier_index].title())
       fail Refusal { message: "the {label} in {color} {problem.message}" }
     }
 

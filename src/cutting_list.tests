@@ -3,7 +3,8 @@ import ./model { Pattern }
 import ./samples { one_piece_job_with, small_job, small_job_with }
 
 fn cuts_in(source: Str, color: Str) -> List<Cut> {
-  job = workshop.read(source)
+  var job = workshop.read(source)
+  labels.make_distinct(edit job)
   for_fabric(job, color, job.fabrics.get(color) else panic("the job has that color"))
 }
 

@@ -2,6 +2,7 @@ import cli
 import io
 import system
 import ./comparison
+import ./labels
 import ./old_estimate { NoEstimate }
 import ./report
 import ./shopping
@@ -17,7 +18,8 @@ data Options {
 Options is cli.Cli { job as "JOB", all_rows as "--all-rows", buy as "--buy" }
 
 fn run(options: Options) {
-  job = workshop.read(io.read(options.job.path()))
+  var job = workshop.read(io.read(options.job.path()))
+  labels.make_distinct(edit job)
   page = if options.buy {
     report.shopping_list(shopping.list(job))
   } else {

@@ -2,6 +2,7 @@ import json
 import ./cutting_list { Piece }
 import ./cutting_rows { Facing }
 import ./jobs { JobChoice, SupplyChoice }
+import ./labels
 import ./model { Pattern }
 import ./old_estimate { OldEstimator }
 import ./page { Lack, Listing, Mark, Page, Pieces }
@@ -9,12 +10,18 @@ import ./samples { small_job, small_job_with, small_job_with_red }
 import ./units { Count }
 import ./workshop { Fabric, Order, Refusal, Ruffle, SkirtSize, Tier, Workshop }
 
+fn job_in(source: [u8]) -> Workshop {
+  var job = workshop.read(source)
+  labels.make_distinct(edit job)
+  job
+}
+
 fn report_on(source: [u8]) -> Text {
-  job = workshop.read(source)
+  job = job_in(source)
   write(job, comparison.compare(job), all_rows: true)
 }
 
-fn shopping_list_for(source: [u8]) -> Text { shopping_list(shopping.list(workshop.read(source))) }
+fn shopping_list_for(source: [u8]) -> Text { shopping_list(shopping.list(job_in(source))) }
 
 test "a job with no orders needs no cloth" {
   (before_orders, _) = small_job.cut_text(`"orders"`)
@@ -112,7 +119,7 @@ test "any of the fields for --buy adds a last line, and changes nothing else" {
 }
 
 // The labels in the rows for a skirt of each size, whose tiers are all red ruffles of one depth.
-fn labels(sizes: [Text], tiers: [Text]) -> Set<Text> {
+fn printed_labels(sizes: [Text], tiers: [Text]) -> Set<Text> {
   var job = workshop.read(small_job)
   job.design.tiers = tiers.map(name => Tier.ruffle(Ruffle { name, fullness: 2 }))
   job.sizes.clear()
@@ -128,9 +135,11 @@ fn labels(sizes: [Text], tiers: [Text]) -> Set<Text> {
 }
 
 test "tiers that would be labeled alike are numbered" {
-  expect labels(["M"], ["frill", "frill"]) == Set.of(["M frill (tier 1)", "M frill (tier 2)"])
-  expect labels(["M"], ["frill", "Frill "]) == Set.of(["M frill (tier 1)", "M Frill (tier 2)"])
-  expect labels(["M", "M long"], ["frill", "long frill"]) == Set.of([
+  expect printed_labels(["M"], ["frill", "frill"])
+    == Set.of(["M frill (tier 1)", "M frill (tier 2)"])
+  expect printed_labels(["M"], ["frill", "Frill "])
+    == Set.of(["M frill (tier 1)", "M Frill (tier 2)"])
+  expect printed_labels(["M", "M long"], ["frill", "long frill"]) == Set.of([
     "M frill (tier 1)",
     "M long frill (tier 1)",
     "M long frill (tier 2)",
@@ -160,7 +169,7 @@ test "each tier of each size has a label of its own" (
 ) {
   sizes = Set.of(size_names.map(name => copy name.text)).keys()
   tiers = tier_names[..each(1..=4)].map(name => copy name.text)
-  as_seen = labels(sizes, tiers).map(label => label.replace("\u{200b}", ""))
+  as_seen = printed_labels(sizes, tiers).map(label => label.replace("\u{200b}", ""))
   expect Set.of(as_seen).size == sizes.size * tiers.size
 }
 

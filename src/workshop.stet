@@ -1,6 +1,5 @@
 // The file that describes a job: one design, its sizes, the fabrics and the customers' orders.
 import json { Json }
-import unicode
 import ./names { Name }
 import ./units { AllowanceCm, Count, Length, LengthCm }
 
@@ -65,6 +64,7 @@ spec fn is_complete(order: Order, job: Workshop) -> Bool {
     and every size, _ in order.skirts { job.sizes.has(size) }
 }
 
+// Returns the job just as it's written, or refuses it.
 pub fn read(source: [u8]) -> Workshop {
   claim if succeeds {
     every _, size in result.sizes { size.depths_cm.size == result.design.tiers.size }
@@ -74,16 +74,13 @@ pub fn read(source: [u8]) -> Workshop {
     every _, order in result.orders { is_complete(order, result) }
   }
 
-  var workshop = json.decode_strict<Workshop>(source) catch e {
+  workshop = json.decode_strict<Workshop>(source) catch e {
     fail Refusal { message: if e.path.is_empty() { "{e}" } else { "{e.path}: {e.reason}" } }
   }
 
   refuse_alike_names("sizes", workshop.sizes.keys())
   refuse_alike_names("fabrics", workshop.fabrics.keys())
   refuse_alike_names("orders", workshop.orders.keys())
-  if workshop.has_alike_labels() {
-    for index, edit tier in workshop.design.tiers { tier.add_number(index + 1) }
-  }
 
   tier_count = workshop.design.tiers.size
   for name, size in workshop.sizes {
@@ -124,35 +121,11 @@ fn Workshop.fault_in(self, order: Order) -> Text? {
   none
 }
 
-// What the report calls the pieces for this tier of this size.
-pub fn label(size: Str, tier: Str) -> Text { "{size} {tier}" }
-
-// Tiers may share a name, and names may run together, as "M long" "frill" and "M" "long frill" do.
-fn Workshop.has_alike_labels(self) -> Bool {
-  var seen = Set<Text>()
-  for size, _ in @sizes {
-    for tier in @design.tiers {
-      if not seen.add(unicode.name_key(names.visible_part(label(size, tier.title())))) {
-        return true
-      }
-    }
-  }
-
-  false
-}
-
-fn Tier.add_number(edit self, number: Int) {
-  name: Name = "{unicode.trim(@title())} (tier {number})"
-  match edit self {
-    :ruffle(ruffle) => ruffle.name = name
-    :circle(circle) => circle.name = name
-  }
-}
-
 pub fn Workshop.size_named(self, name: Str) -> read SkirtSize {
   @sizes.get(name) else panic("`read` refuses an order for a size that isn't listed")
 }
 
+// This is the name in the file, unless `labels.make_distinct` has added the tier's number to it.
 pub fn Tier.title(self) -> Str {
   match self {
     :ruffle(ruffle) => ruffle.name

@@ -13,6 +13,11 @@ test "a job is read in the order that it's written" {
   expect workshop.size_named("M").waist_cm.units == 700
 }
 
+test "tiers that share a name are read as they're written" {
+  tiers = read(small_job_with("flare", "frill")).design.tiers
+  expect tiers.map(tier => copy tier.title()) == ["frill", "frill"]
+}
+
 test "sizes and orders have to match the rest of the job" {
   expect refusal("[40, 15]", "[40]") == "size M needs 2 depths, one for each tier"
   expect refusal(`["red", "gold"]`, `["red"]`) == "order Ana needs 2 colors, one for each tier"
