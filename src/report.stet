@@ -1,15 +1,11 @@
-// Writes the report, or the shopping list. Names come from the job's file, so they're made safe for
-// a terminal.
-import printf
+// Writes the report, or the shopping list.
 import unicode
 import ./comparison { Comparison }
-import ./cutting_list { Cut }
-import ./cutting_plan { Plan }
-import ./cutting_rows { Group, Rows }
 import ./lengths { Lengths }
+import ./row_table
 import ./shopping { Item }
 import ./shortfall
-import ./units { in_centimeters, in_meters }
+import ./units { in_meters }
 import ./workshop { Workshop }
 
 // Without `all_rows`, only the colors that are short have their rows shown.
@@ -46,83 +42,6 @@ fn lengths_by_color(comparisons: [Comparison]) -> Text {
   unicode.format_table(lines, [:left, :right, :right, :right])
 }
 
-fn cutting_rows(compared: Comparison) -> Text {
-  plan = compared.plan
-  parts = shortfall.split(plan.rows, compared.old_length)
-  var listing = RowListing.new()
-  for rows in parts.covered { listing.add(rows, plan.cuts) }
-  covered_lines = listing.lines.size
-  for rows in parts.beyond { listing.add(rows, plan.cuts) }
-
-  table = listing.table()
-  var lines = table.lines().map(line => copy line)
-  if compared.is_short() {
-    lines.insert(
-      covered_lines,
-      "--- the old estimate runs out at {in_meters(compared.old_length)} ---",
-    )
-  }
-
-  "{heading(plan)}\n{lines.join("\n")}\n"
-}
-
-fn heading(plan: Plan) -> Text {
-  "Cutting rows in {printf.replace_control_chars(plan.color)} ({plan.cloth.description()})"
-}
-
-// The cells of a table of rows, with how many rows it has so far and the cloth that they take.
-type RowListing { lines: List<List<Text>>, row_count: Int = 0, length: Int = 0 }
-
-fn RowListing.new() -> RowListing {
-  RowListing { lines: [["Rows", "Starting at", "Each", "Pieces in each row", "Across x along"]] }
-}
-
-fn RowListing.table(self) -> Text { unicode.format_table(@lines, [:right, :right, :right]) }
-
-fn RowListing.add(edit self, rows: Rows, cuts: [Cut]) {
-  // A cutter works from these lines, so each group in the rows gets one, and no line is lost.
-  claim @lines.size == (old @lines).size + rows.groups.size and (old @lines).is_prefix_of(@lines)
-  claim every nth, group in rows.groups {
-    @lines[(old @lines).size + nth][3..] == group_cells(group, cuts)
-  }
-
-  claim @row_count == old @row_count + rows.count
-  claim @length == old @length + rows.count * rows.length
-
-  first = @row_count + 1
-  last = @row_count + rows.count
-  numbers = if first == last { "{first}" } else { "{first}-{last}" }
-  var position: List<Text> = [numbers, in_meters(@length), in_centimeters(rows.length)]
-  for group in rows.groups {
-    @lines.push(position + group_cells(group, cuts))
-    position = ["", "", ""]
-  }
-
-  @row_count = last
-  @length += rows.count * rows.length
-}
-
-fn group_cells(group: Group, cuts: [Cut]) -> List<Text> {
-  var cells: List<Text> = ["{group.count} x {cuts[group.cut].label()}"]
-  cells.append(placement(group))
-  cells
-}
-
-// The size of one of a group's pieces as it lies, and how they're turned and stacked.
-fn placement(group: Group) -> List<Text> {
-  size = units.dimensions(group.first_width(), group.length())
-  var notes: List<Text> = match group.facing {
-    :sideways => ["sideways"]
-    :head_to_tail if group.stack_count() > 1 => [
-      "head to tail, every {in_centimeters(group.pitch())}",
-    ]
-    :head_to_tail | :upright => []
-  }
-
-  if group.deepest_stack() > 1 { notes.push("stacked {group.deepest_stack()} deep") }
-  if notes.is_empty() { [size] } else { [size, notes.join(", ")] }
-}
-
 fn short_orders(orders: [Text], comparisons: [Comparison]) -> Text {
   var by_order = Map.of(orders, order => (copy order, List<List<Text>>()))
   for each in comparisons {
@@ -143,6 +62,16 @@ fn short_orders(orders: [Text], comparisons: [Comparison]) -> Text {
   for _, lines in take by_order { table.append(lines) }
   "{short_count} of {orders.size.with_noun("order")} would have run short\n"
     + unicode.format_table(table, [:left, :left, :left, :right, :right])
+}
+
+fn cutting_rows(compared: Comparison) -> Text {
+  plan = compared.plan
+  heading = row_table.heading(plan)
+  if not compared.is_short() { return "{heading}\n{row_table.write(plan.rows, plan.cuts)}" }
+
+  parts = shortfall.split(plan.rows, compared.old_length)
+  mark = "--- the old estimate runs out at {in_meters(compared.old_length)} ---"
+  "{heading}\n{row_table.write_divided(parts.covered, mark, parts.beyond, plan.cuts)}"
 }
 
 // What --buy prints in place of the report.
@@ -189,10 +118,8 @@ fn rows_on(cloth: Lengths, item: Item, bolts_before: Int) -> Text {
   }
 
   washed = item.supply.washed(cloth.unwashed)
-  var listing = RowListing.new()
-  for rows in cloth.rows { listing.add(rows, item.plan.cuts) }
-  "{heading(item.plan)}\n"
+  "{row_table.heading(item.plan)}\n"
     + "{name}: {in_meters(cloth.unwashed)}, {in_meters(washed)} washed, "
     + "{in_meters(washed - cloth.taken())} left\n"
-    + listing.table()
+    + row_table.write(cloth.rows, item.plan.cuts)
 }

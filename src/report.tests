@@ -1,13 +1,10 @@
 import json
-import ./cutting_list { Piece }
-import ./cutting_rows { Facing }
 import ./jobs { JobChoice, SupplyChoice }
 import ./labels
 import ./model { Pattern }
 import ./old_estimate { OldEstimator }
 import ./page { Lack, Listing, Mark, Page, Pieces }
 import ./samples { small_job, small_job_with, small_job_with_red }
-import ./units { Count }
 import ./workshop { Fabric, Order, Refusal, Ruffle, SkirtSize, Tier, Workshop }
 
 fn job_in(source: [u8]) -> Workshop {
@@ -171,40 +168,6 @@ test "each tier of each size has a label of its own" (
   tiers = tier_names[..each(1..=4)].map(name => copy name.text)
   as_seen = printed_labels(sizes, tiers).map(label => label.replace("\u{200b}", ""))
   expect Set.of(as_seen).size == sizes.size * tiers.size
-}
-
-test "a group of any size is printed as it lies" (piece: Piece, count: Count, stack: Count) {
-  per_stack: Count = each(1, stack, count)
-  cut = Cut { size: "M", tier: "flare", tier_index: 0, piece, per_skirt: 1, count, shares: [] }
-  upright = Pieces {
-    count,
-    label: "M flare",
-    across: piece.width,
-    along: piece.length,
-    turn: :upright,
-    deep: min(count, per_stack),
-  }
-
-  facing: Facing = match piece.shape {
-    :strip => :upright
-    :whole_strip => each(Facing.upright, Facing.sideways)
-    :segment(_) => each(Facing.all)
-  }
-
-  line = page.pieces(group_cells(Group { cut: 0, piece, facing, count, per_stack }, [cut]))
-  expect line == match (facing, piece.shape) {
-    (:sideways, _) => Pieces {
-      ..upright,
-      across: piece.length,
-      along: piece.width,
-      turn: :sideways,
-    }
-    (:head_to_tail, :segment(pitch)) if count > per_stack => Pieces {
-      ..upright,
-      turn: :head_to_tail(pitch),
-    }
-    else => upright
-  }
 }
 
 // The rest of this file prints generated jobs, and checks the page against the plain model.
