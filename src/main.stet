@@ -6,6 +6,7 @@ import ./labels
 import ./old_estimate { NoEstimate }
 import ./report
 import ./shopping
+import ./shopping_list
 import ./workshop { Refusal }
 
 // Works out how much cloth to buy for a batch of tiered skirts.
@@ -21,7 +22,7 @@ fn run(options: Options) {
   var job = workshop.read(io.read(options.job.path()))
   labels.make_distinct(edit job)
   page = if options.buy {
-    report.shopping_list(shopping.list(job))
+    shopping_list.write(shopping.list(job))
   } else {
     report.write(job, comparison.compare(job), options.all_rows)
   }
