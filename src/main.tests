@@ -2,11 +2,10 @@ import glue
 import json
 import sim
 import system { FakeDisk, FakeEnv, FakeLog, FakeStdout }
+import ./banded
 import ./old_estimate { OldEstimator }
 import ./page
-import ./samples {
-  banded_job, fabric, one_piece_job, one_piece_job_with, order, small_job, small_job_with,
-}
+import ./samples { one_piece_job, one_piece_job_with, small_job, small_job_with }
 import ./workshop { Workshop }
 
 with Env = FakeEnv.new(),
@@ -176,9 +175,9 @@ test "two sizes that only differ by a zero-width space are refused" {
 }
 
 test "two colors that only differ by a space are refused, even if one isn't ordered" {
-  job = banded_job(
-    [fabric("scarlet", `"step_cm": 1`), fabric("scarlet ", `"step_cm": 1`)],
-    [order("Ana", "scarlet", "scarlet", 3)],
+  job = banded.job(
+    [banded.fabric("scarlet", `"step_cm": 1`), banded.fabric("scarlet ", `"step_cm": 1`)],
+    [banded.order("Ana", band: "scarlet", frill: "scarlet", skirts: 3)],
   )
   expect run_on(job, each(["--all-rows"], ["--buy"])) == 1
   expect Log.lines == [
@@ -287,9 +286,9 @@ test "a crash in Python exits with 3" with OldEstimator = DyingEstimator {} {
 
 // Its frill's rows are a millimeter longer than a washed bolt.
 fn job_with_short_bolts() -> Text {
-  banded_job(
-    [fabric("scarlet", `"bolt_cm": 40, "shrink_percent": 0.1`)],
-    [order("Ana", "scarlet", "scarlet", 2)],
+  banded.job(
+    [banded.fabric("scarlet", `"bolt_cm": 40, "shrink_percent": 0.1`)],
+    [banded.order("Ana", band: "scarlet", frill: "scarlet", skirts: 2)],
   )
 }
 
@@ -312,9 +311,9 @@ test "the report doesn't count bolts or shrinkage, and says so" {
 }
 
 test "--buy shows alike bolts once, and then the cut length" {
-  job = banded_job(
-    [fabric("red", `"bolt_cm": 300, "step_cm": 25`)],
-    [order("Ana", "red", "red", 12)],
+  job = banded.job(
+    [banded.fabric("red", `"bolt_cm": 300, "step_cm": 25`)],
+    [banded.order("Ana", band: "red", frill: "red", skirts: 12)],
   )
   expect run_on(job, each(["--buy"], ["--buy", "--all-rows"])) == 0
   expect Stdout.out == """
@@ -337,16 +336,19 @@ test "--buy shows alike bolts once, and then the cut length" {
 }
 
 test "--buy uses the shelf first, and has a line for a color that nobody ordered" {
-  job = banded_job(
+  job = banded.job(
     [
-      fabric(
+      banded.fabric(
         "red",
         `"bolt_cm": 500, "step_cm": 10, "shelf_cm": [6, 90.5, 30], "shrink_percent": 5`,
       ),
-      fabric("gold", `"bolt_cm": 500, "shelf_cm": [80, 200]`),
-      fabric("blue", `"shelf_cm": [100]`),
+      banded.fabric("gold", `"bolt_cm": 500, "shelf_cm": [80, 200]`),
+      banded.fabric("blue", `"shelf_cm": [100]`),
     ],
-    [order("Ana", "red", "red", 8), order("Bo", "red", "gold", 1)],
+    [
+      banded.order("Ana", band: "red", frill: "red", skirts: 8),
+      banded.order("Bo", band: "red", frill: "gold", skirts: 1),
+    ],
   )
   expect run_on(job, ["--buy"]) == 0
   expect Stdout.out == """
@@ -385,13 +387,16 @@ test "--buy uses the shelf first, and has a line for a color that nobody ordered
 }
 
 test "--buy only cuts the last bolt if that's shorter" {
-  job = banded_job(
+  job = banded.job(
     [
-      fabric("red", `"bolt_cm": 130, "step_cm": 50`),
-      fabric("gold", `"bolt_cm": 130, "step_cm": 10`),
-      fabric("blue", `"shrink_percent": 2.5`),
+      banded.fabric("red", `"bolt_cm": 130, "step_cm": 50`),
+      banded.fabric("gold", `"bolt_cm": 130, "step_cm": 10`),
+      banded.fabric("blue", `"shrink_percent": 2.5`),
     ],
-    [order("Ana", "blue", "red", 3), order("Bo", "blue", "gold", 3)],
+    [
+      banded.order("Ana", band: "blue", frill: "red", skirts: 3),
+      banded.order("Bo", band: "blue", frill: "gold", skirts: 3),
+    ],
   )
   expect run_on(job, ["--buy"]) == 0
   expect Stdout.out == """
@@ -466,9 +471,9 @@ test "--buy needs none of the fields, and the shelf may take rows that no bolt c
 }
 
 test "--buy numbers the bolts for a million skirts" {
-  job = banded_job(
-    [fabric("red", `"bolt_cm": 2500, "step_cm": 50, "shrink_percent": 3`)],
-    [order("Ana", "red", "red", 1_000_000)],
+  job = banded.job(
+    [banded.fabric("red", `"bolt_cm": 2500, "step_cm": 50, "shrink_percent": 3`)],
+    [banded.order("Ana", band: "red", frill: "red", skirts: 1_000_000)],
   )
   expect run_on(job, ["--buy"]) == 0
   expect Stdout.out == """
@@ -510,7 +515,10 @@ test "--buy exits with 1 for a row that's longer than a washed bolt" {
 }
 
 test "too much shrinkage exits with 1, with or without --buy" {
-  job = banded_job([fabric("red", `"shrink_percent": 50.1`)], [order("Ana", "red", "red", 2)])
+  job = banded.job(
+    [banded.fabric("red", `"shrink_percent": 50.1`)],
+    [banded.order("Ana", band: "red", frill: "red", skirts: 2)],
+  )
   expect run_on(job, each(["--buy"], ["--all-rows"])) == 1
   expect Log.lines == ["skirts: fabrics.red.shrink_percent: must be 0 to 50"]
   expect Stdout.out == ""

@@ -28,30 +28,6 @@ pub fn small_job_with_red(fields: Str) -> Text {
   small_job_with(`"one_way": true`, `"one_way": true, ` + fields)
 }
 
-// On fabric that's 104 cm wide with 1 cm selvages, each skirt takes a row of 6 cm for its band, and
-// two rows of 40 cm for its frill.
-pub fn banded_job(fabrics: [Text], orders: [Text]) -> Text {
-  """
-    \{
-      "design": \{"seam_cm": 1, "hem_cm": 2, "tiers": [
-        \{"name": "band", "shape": "ruffle", "fullness": 1},
-        \{"name": "frill", "shape": "ruffle", "fullness": 2}
-      ]},
-      "sizes": \{"M": \{"waist_cm": 100, "depths_cm": [4, 37]}},
-      "fabrics": \{{fabrics.join(", ")}},
-      "orders": \{{orders.join(", ")}}
-    }
-    """
-}
-
-pub fn fabric(color: Str, fields: Str) -> Text {
-  "\"{color}\": " + `{"width_cm": 104, "selvage_cm": 1, "one_way": false, ` + fields + "}"
-}
-
-pub fn order(name: Str, band: Str, frill: Str, skirts: Int) -> Text {
-  "\"{name}\": \{\"colors\": [\"{band}\", \"{frill}\"], \"skirts\": \{\"M\": {skirts}}}"
-}
-
 // The skirts are just a band in one piece, on fabric that has 110 cm between its selvages.
 pub const one_piece_job = """
   \{

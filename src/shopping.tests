@@ -1,12 +1,15 @@
+import ./banded
 import ./jobs { JobChoice }
 import ./model
 import ./old_estimate { OldEstimator }
-import ./samples { banded_job, fabric, order }
 import ./units { Centimeters }
 
 // Twelve skirts take 24 rows of 40 cm and twelve of 6 cm, which come to 10.32 m.
 fn totals_with(fields: Str) -> Totals {
-  job = banded_job([fabric("red", fields)], [order("Ana", "red", "red", 12)])
+  job = banded.job(
+    [banded.fabric("red", fields)],
+    [banded.order("Ana", band: "red", frill: "red", skirts: 12)],
+  )
   list(workshop.read(job))[0].totals()
 }
 

@@ -1,4 +1,5 @@
 import json
+import ./banded
 import ./cutter { all_needed, cut_from }
 import ./jobs { JobChoice, SupplyChoice }
 import ./model { Pattern }
@@ -28,9 +29,9 @@ test "a supply at the ends of its ranges is listed or refused" {
   // The last two come to just under a billion km.
   (depth, skirts) =
     each(("0.1", 1), ("0.1", 500_000_000), ("49999997", 999_999), ("99997", 499_000_000))
-  source = samples.banded_job(
-    [samples.fabric("red", fields)],
-    [samples.order("Ana", "red", "red", skirts)],
+  source = banded.job(
+    [banded.fabric("red", fields)],
+    [banded.order("Ana", band: "red", frill: "red", skirts: skirts)],
   ).replace("[4, 37]", "[0.1, {depth}]")
   _ = shopping_list_for(source) catch Refusal(refusal) {
     expect refusal.message.contains("doesn't fit on a bolt")
