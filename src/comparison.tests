@@ -1,7 +1,7 @@
 import ./jobs { JobChoice }
 import ./model
 import ./old_estimate { OldEstimator }
-import ./samples { small_job, small_job_with }
+import ./samples { changed, small_job }
 import ./workshop { Refusal }
 
 // Red has twelve segments in rows of their own. Gold has twelve full strips, and three short ones
@@ -19,7 +19,10 @@ test "exactly enough isn't short, and a millimeter less is" {
 }
 
 test "a total that's too long to count is refused before Python sees it" {
-  source = small_job_with("[40, 15]", "[40, 99000000]").replace(`"M": 2`, `"M": 2000000`)
+  source = changed(small_job, [
+    ("sizes.M.depths_cm", "[40, 99000000]"),
+    ("orders.Ana.skirts.M", "2000000"),
+  ])
   expect compare(workshop.read(source)) fails Refusal { message: "there's too much gold to count" }
   expect OldEstimator.estimate never called
 }

@@ -1,6 +1,6 @@
 import ./jobs { JobChoice }
 import ./model { Pattern }
-import ./samples { one_piece_job_with, small_job, small_job_with }
+import ./samples { all_red_job, changed, one_piece_job, renamed, small_job }
 
 fn cuts_in(source: Str, color: Str) -> List<Cut> {
   var job = workshop.read(source)
@@ -34,45 +34,51 @@ test "a ruffle gathers onto the tier above, and the last tier gets the hem" {
 }
 
 test "strips are as wide as the fabric that they're cut from" {
-  job = small_job_with(`["red", "gold"], "skirts": {"M": 1}`, `["gold", "red"], "skirts": {"M": 1}`)
+  job = changed(small_job, [("orders.Bia.colors", `["gold", "red"]`)])
   expect summary(job, "red") == ["8 M flare 752x457", "4 M frill 1360x180", "1 M frill 1088x180"]
   expect summary(job, "gold") == ["8 M frill 1480x180", "2 M frill 608x180", "4 M flare 752x457"]
 }
 
 test "a tier in one piece is one strip, with a seam allowance at each end" {
-  job = small_job_with(`"fullness": 2`, `"fullness": 2, "one_piece": true`)
+  job = changed(small_job, [("design.tiers.1.one_piece", "true")])
   expect summary(job, "gold") == ["3 M frill 6448x180"]
   expect cuts_in(job, "red") == cuts_in(small_job, "red")
 
   // Its seams lie along the fabric, so it doesn't matter that they'd take up this width.
-  expect summary(job.replace(`"width_cm": 150`, `"width_cm": 4`), "gold") == ["3 M frill 6448x180"]
+  narrow = changed(job, [("fabrics.gold.width_cm", "4")])
+  expect summary(narrow, "gold") == ["3 M frill 6448x180"]
 }
 
 test "a strip in one piece may be 1,000 km long with its allowances, but no more" {
-  expect summary(one_piece_job_with([("120", "99999998")]), "red")[1] == "3 XL band 1000000000x80"
-  expect cuts_in(one_piece_job_with([("120", "99999998.1")]), "red") fails Refusal {
+  longest = changed(one_piece_job, [("sizes.XL.waist_cm", "99999998")])
+  expect summary(longest, "red")[1] == "3 XL band 1000000000x80"
+
+  too_long = changed(one_piece_job, [("sizes.XL.waist_cm", "99999998.1")])
+  expect cuts_in(too_long, "red") fails Refusal {
     message: "the XL band in red would be over 1,000 km long",
   }
 }
 
-test "a color that nobody ordered has no pieces" {
-  expect cuts_in(small_job_with(`"gold"]`, `"red"]`), "gold") == []
-}
+test "a color that nobody ordered has no pieces" { expect cuts_in(all_red_job(), "gold") == [] }
 
 test "a tier that can't be cut or counted is refused by name" {
-  expect cuts_in(small_job_with(`"width_cm": 150`, `"width_cm": 4`), "gold") fails Refusal {
+  narrow = changed(small_job, [("fabrics.gold.width_cm", "4")])
+  expect cuts_in(narrow, "gold") fails Refusal {
     message: "the M frill in gold can't be cut, since its joining seams take up the whole usable width",
   }
 
-  expect cuts_in(small_job_with(`"fullness": 2`, `"fullness": 1000000`), "gold") fails Refusal {
+  too_full = changed(small_job, [("design.tiers.1.fullness", "1000000")])
+  expect cuts_in(too_full, "gold") fails Refusal {
     message: "the M frill in gold would be over 1,000 km long",
   }
 
-  expect cuts_in(small_job_with("[40, 15]", "[40, 100000000]"), "gold") fails Refusal {
+  too_deep = changed(small_job, [("sizes.M.depths_cm", "[40, 100000000]")])
+  expect cuts_in(too_deep, "gold") fails Refusal {
     message: "the M frill in gold would be over 1,000 km long",
   }
 
-  expect cuts_in(small_job_with(`"M": 2`, `"M": 250000000`), "red") fails Refusal {
+  too_many = changed(small_job, [("orders.Ana.skirts.M", "250000000")])
+  expect cuts_in(too_many, "red") fails Refusal {
     message: "the M flare in red would take over a billion pieces",
   }
 }
@@ -106,7 +112,7 @@ test "each order's share of the list is just what its skirts need" (choice: JobC
 }
 
 test "two tiers with one name keep their own pieces" {
-  job = small_job_with(`"gold"]`, `"red"]`).replace("flare", "frill")
+  job = renamed(all_red_job(), "flare", "frill")
   expect summary(job, "red") == [
     "12 M frill (tier 1) 752x457",
     "12 M frill (tier 2) 1360x180",

@@ -3,7 +3,7 @@ import ./circle
 import ./jobs { JobChoice }
 import ./model
 import ./old_estimate
-import ./samples { one_piece_job_with, small_job_with }
+import ./samples { changed, one_piece_job, small_job }
 
 fn plan_red(source: Str) -> Plan {
   job = workshop.read(source)
@@ -11,7 +11,7 @@ fn plan_red(source: Str) -> Plan {
 }
 
 test "a segment that doesn't fit is refused" {
-  source = small_job_with(`"width_cm": 140`, `"width_cm": 79.1`)
+  source = changed(small_job, [("fabrics.red.width_cm", "79.1")])
   expect plan_red(source) fails Refusal {
     message: "the M flare is 75.2 x 45.7 cm, and doesn't fit on red (75.1 cm usable, one way): "
       + "use more segments or wider fabric",
@@ -40,7 +40,11 @@ test "a band that can't be cut in one piece is refused, with what would let it l
         + "one-way",
     ),
   )
-  source = one_piece_job_with([("[5]", "[{depth}]"), ("false", one_way)])
+  source = changed(one_piece_job, [
+    ("sizes.M.depths_cm.0", depth),
+    ("sizes.XL.depths_cm.0", depth),
+    ("fabrics.red.one_way", one_way),
+  ])
   expect plan_red(source) fails Refusal { message: refusal } and refusal == message
 }
 

@@ -1,11 +1,10 @@
 import glue
-import json
 import sim
 import system { FakeDisk, FakeEnv, FakeLog, FakeStdout }
 import ./banded
 import ./old_estimate { OldEstimator }
 import ./page
-import ./samples { one_piece_job, one_piece_job_with, small_job, small_job_with }
+import ./samples { changed, one_piece_job, renamed, small_job, without }
 import ./workshop { Workshop }
 
 with Env = FakeEnv.new(),
@@ -80,9 +79,10 @@ test "--all-rows shows the colors that have enough too" {
 }
 
 test "turned pieces are shown as they lie" {
-  expect run_on(small_job_with("true", "false")) == 0
+  any_way = changed(small_job, [("fabrics.red.one_way", "false")])
+  expect run_on(any_way) == 0
   expect Stdout.out.contains("2 x M flare         45.7 x 75.2 cm  sideways\n")
-  expect run_on(small_job_with("true", "false").replace("140", "140.7")) == 0
+  expect run_on(changed(any_way, [("fabrics.red.width_cm", "140.7")])) == 0
   expect Stdout.out.contains("2 x M flare         75.2 x 45.7 cm  head to tail, every 61.5 cm\n")
 }
 
@@ -136,36 +136,34 @@ test "segments aren't turned if the color's rows are shorter with them upright" 
 
   for one_way in ["false", "true"] {
     Stdout.out.clear()
-    expect run_on(job.replace("false", one_way)) == 0
+    expect run_on(changed(job, [("fabrics.red.one_way", one_way)])) == 0
     expect page.read(Stdout.out.utf8_lossy()).colors[0].length == 210_289
   }
 }
 
 test "a name can't send control codes to the terminal" {
-  expect run_on(small_job_with("red", `re\u001bd`).replace(`"M"`, `"M\n"`)) == 0
+  job = renamed(renamed(small_job, "red", `re\u001bd`), "M", `M\n`)
+  expect run_on(job) == 0
   expect Stdout.out.contains("Cutting rows in re\u{fffd}d")
   expect Stdout.out.contains("1 x M\u{fffd} flare")
   expect not Stdout.out.has(0x1b)
 }
 
 test "a mistake in the job exits with 1" {
-  expect run_on(small_job_with(`"M": 1`, `"XL": 1`)) == 1
+  expect run_on(changed(small_job, [("orders.Bia.skirts", `{"XL": 1}`)])) == 1
   expect Log.lines == ["skirts: order Bia uses the size XL, which isn't in sizes"]
   expect Stdout.out == ""
 }
 
 // A line with no name continues the order above it, so this order's losses would read as Ana's.
 test "an order with no name is refused" {
-  expect run_on(small_job_with("Bia", "")) == 1
+  expect run_on(renamed(small_job, "Bia", "")) == 1
   expect Stdout.out == ""
 }
 
 test "two sizes that only differ by a zero-width space are refused" {
-  job = one_piece_job_with([
-    (`"M"`, `"Medium"`),
-    (`"XL"`, `"Medium\u200b"`),
-    (`, "one_piece": true`, ""),
-  ])
+  joined = without(one_piece_job, "design.tiers.0.one_piece")
+  job = renamed(renamed(joined, "M", "Medium"), "XL", `Medium\u200b`)
   expect run_on(job, each(["--all-rows"], ["--buy"])) == 1
   expect Log.lines == [
     `skirts: sizes: "Medium" and "Medium<U+200B>" are both Medium, `
@@ -204,7 +202,7 @@ table Mark         | text: Str  | shows: Bool {
 test "a name is refused unless it shows on the line for its loss" (marks: [Mark?; 3]) {
   used = marks.filter_map(mark => mark)
   name = used.map(mark => mark.text).join("")
-  exit_code = run_on(small_job_with(json.quote(each("Bia", "red", "M", "flare")), json.quote(name)))
+  exit_code = run_on(renamed(small_job, each("Bia", "red", "M", "flare"), name))
   shown = used.first_where(mark => mark.shows) else {
     expect (exit_code, Stdout.out) == (1, "")
     return
@@ -233,9 +231,8 @@ test "two names in a section are refused exactly when what shows of them is the 
     ("fabrics", `{"width_cm": 140, "selvage_cm": 2, "one_way": true}`),
     ("orders", `{"colors": ["red", "gold"], "skirts": {}}`),
   )
-  opening = "\"{section}\": \{"
-  added = names.map(name => "{json.quote(name)}: {entry}, ").join("")
-  exit_code = run_on(small_job_with(opening, opening + added), ["--buy"])
+  job = changed(small_job, names.map(name => ("{section}.{name}", copy entry)))
+  exit_code = run_on(job, ["--buy"])
   expect exit_code == if seen[0] == seen[1] { 1 } else { 0 }
   if exit_code == 1 {
     expect Log.lines[0].starts_with("skirts: {section}: ")
@@ -525,7 +522,8 @@ test "too much shrinkage exits with 1, with or without --buy" {
 }
 
 test "a name can't send control codes to the terminal through --buy" {
-  expect run_on(small_job_with("red", `re\u001bd`).replace(`"M"`, `"M\u001b"`), ["--buy"]) == 0
+  job = renamed(renamed(small_job, "red", `re\u001bd`), "M", `M\u001b`)
+  expect run_on(job, ["--buy"]) == 0
   expect Stdout.out.contains("Cutting rows in re\u{fffd}d")
   expect not Stdout.out.has(0x1b)
 }
@@ -550,7 +548,10 @@ test "a band in one piece that's too long to go across lies sideways" {
 }
 
 test "without one_piece, that band is joined from two strips" {
-  job = one_piece_job_with([(`, "one_piece": true`, each(`, "one_piece": false`, ""))])
+  job = each(
+    changed(one_piece_job, [("design.tiers.0.one_piece", "false")]),
+    without(one_piece_job, "design.tiers.0.one_piece"),
+  )
   expect run_on(job, ["--all-rows"]) == 0
   expect Stdout.out == """
     Color  Old estimate  Cutting length     Difference
@@ -570,11 +571,12 @@ test "without one_piece, that band is joined from two strips" {
 }
 
 test "a band that fits exactly is cut across, and one a millimeter longer isn't" {
-  job = one_piece_job_with([
-    (`"M": {"waist_cm": 76`, `"L": {"waist_cm": 108`),
-    ("120", "108.1"),
-    (`false}}`, `false}, "blue": {"width_cm": 112, "selvage_cm": 1, "one_way": false}}`),
-    (`{"M": 2, "XL": 3}}`, `{"L": 2}}, "Bea": {"colors": ["blue"], "skirts": {"XL": 2}}`),
+  job = changed(renamed(one_piece_job, "M", "L"), [
+    ("sizes.L.waist_cm", "108"),
+    ("sizes.XL.waist_cm", "108.1"),
+    ("fabrics.blue", `{"width_cm": 112, "selvage_cm": 1, "one_way": false}`),
+    ("orders.Ana.skirts", `{"L": 2}`),
+    ("orders.Bea", `{"colors": ["blue"], "skirts": {"XL": 2}}`),
   ])
   expect run_on(job, ["--all-rows"]) == 0
   expect Stdout.out == """
@@ -634,11 +636,11 @@ test "another tier's strips fill the width beside a sideways band" {
 }
 
 test "bands are stacked beside a sideways one, so that nobody runs short" {
-  job = one_piece_job_with([
-    (`"hem_cm": 2`, `"hem_cm": 1`),
-    ("[5]", "[4]"),
-    (`"M": {"waist_cm": 76`, `"L": {"waist_cm": 102`),
-    (`{"M": 2, "XL": 3}`, `{"XL": 1, "L": 20}`),
+  job = changed(renamed(one_piece_job, "M", "L"), [
+    ("design.hem_cm", "1"),
+    ("sizes.L", `{"waist_cm": 102, "depths_cm": [4]}`),
+    ("sizes.XL.depths_cm", "[4]"),
+    ("orders.Ana.skirts", `{"XL": 1, "L": 20}`),
   ])
   expect run_on(job, ["--all-rows"]) == 0
   expect Stdout.out == """
@@ -657,12 +659,12 @@ test "bands are stacked beside a sideways one, so that nobody runs short" {
 
 // The stacks hold 20 and 5, and the old estimate ends just where the thirteenth band does.
 test "a stacked band is only missing if its own end is past the old estimate" {
-  job = one_piece_job_with([
-    (`"hem_cm": 2`, `"hem_cm": 1`),
-    ("[5]", "[4]"),
-    ("120", "118"),
-    (`"M": {"waist_cm": 76`, `"XS": {"waist_cm": 48`),
-    (`{"M": 2, "XL": 3}}`, `{"XL": 1, "XS": 20}}, "Bea": {"colors": ["red"], "skirts": {"XS": 5}}`),
+  job = changed(renamed(one_piece_job, "M", "XS"), [
+    ("design.hem_cm", "1"),
+    ("sizes.XS", `{"waist_cm": 48, "depths_cm": [4]}`),
+    ("sizes.XL", `{"waist_cm": 118, "depths_cm": [4]}`),
+    ("orders.Ana.skirts", `{"XL": 1, "XS": 20}`),
+    ("orders.Bea", `{"colors": ["red"], "skirts": {"XS": 5}}`),
   ])
   expect run_on(job) == 0
   expect Stdout.out == """
@@ -713,9 +715,12 @@ test "stacks of segments nest head to tail beside a sideways band" {
 }
 
 test "--buy keeps a sideways band off a shelf length that the wash leaves too short" {
-  job = one_piece_job_with([
-    ("false", `false, "bolt_cm": 200, "step_cm": 10, "shelf_cm": [125], "shrink_percent": 3`),
-    (`{"M": 2, "XL": 3}`, `{"M": 4, "XL": 15}`),
+  job = changed(one_piece_job, [
+    ("fabrics.red.bolt_cm", "200"),
+    ("fabrics.red.step_cm", "10"),
+    ("fabrics.red.shelf_cm", "[125]"),
+    ("fabrics.red.shrink_percent", "3"),
+    ("orders.Ana.skirts", `{"M": 4, "XL": 15}`),
   ])
   expect run_on(job, ["--buy"]) == 0
   expect Stdout.out == """
@@ -737,7 +742,8 @@ test "--buy keeps a sideways band off a shelf length that the wash leaves too sh
 }
 
 test "--buy refuses a sideways band that's longer than a bolt, as it does any row" {
-  expect run_on(one_piece_job_with([("false", `false, "bolt_cm": 121.9`)]), ["--buy"]) == 1
+  job = changed(one_piece_job, [("fabrics.red.bolt_cm", "121.9")])
+  expect run_on(job, ["--buy"]) == 1
   expect Log.lines == [
     "skirts: a row of red is 122.0 cm long, and doesn't fit on a bolt (121.9 cm once washed). "
       + "Its first piece is the XL band, cut sideways: use longer bolts, set one_piece to false, "
@@ -747,15 +753,20 @@ test "--buy refuses a sideways band that's longer than a bolt, as it does any ro
 }
 
 test "--buy names the sideways strip that makes a row longer than a bolt" {
-  job = one_piece_job_with([
-    (
-      `"fullness": 1, "one_piece": true}`,
-      `"fullness": 1}, {"name": "frill", "shape": "ruffle", "fullness": 3, "one_piece": true}`,
-    ),
-    ("[5]", "[4, 10]"),
-    ("false", `false, "bolt_cm": 300`),
-    (`["red"], "skirts": {"M": 2, "XL": 3}`, `["red", "red"], "skirts": {"M": 1, "XL": 1}`),
-  ])
+  job = """
+    \{
+      "design": \{"seam_cm": 1, "hem_cm": 2, "tiers": [
+        \{"name": "band", "shape": "ruffle", "fullness": 1},
+        \{"name": "frill", "shape": "ruffle", "fullness": 3, "one_piece": true}
+      ]},
+      "sizes": \{
+        "M": \{"waist_cm": 76, "depths_cm": [4, 10]},
+        "XL": \{"waist_cm": 120, "depths_cm": [4, 10]}
+      },
+      "fabrics": \{"red": \{"width_cm": 112, "selvage_cm": 1, "one_way": false, "bolt_cm": 300}},
+      "orders": \{"Ana": \{"colors": ["red", "red"], "skirts": \{"M": 1, "XL": 1}}}
+    }
+    """
   expect run_on(job, ["--buy"]) == 1
   expect Log.lines == [
     "skirts: a row of red is 362.0 cm long, and doesn't fit on a bolt (300.0 cm once washed). "
@@ -784,11 +795,14 @@ test "--buy names the turned segment that makes a row longer than a bolt" {
   ]
   expect Stdout.out == ""
 
-  expect run_on(job.replace("false", "true"), ["--buy"]) == 0
+  expect run_on(changed(job, [("fabrics.red.one_way", "true")]), ["--buy"]) == 0
 }
 
 test "a band that's too long and too deep to go across exits with 1" {
-  job = one_piece_job_with([("[5]", "[107.1]"), (`{"M": 2, "XL": 3}`, `{"XL": 1}`)])
+  job = changed(one_piece_job, [
+    ("sizes.XL.depths_cm", "[107.1]"),
+    ("orders.Ana.skirts", `{"XL": 1}`),
+  ])
   expect run_on(job, each(["--buy"], ["--all-rows"])) == 1
   expect Log.lines[0].starts_with("skirts: the XL band is 122.0 x 110.1 cm, and doesn't fit on red")
   expect Stdout.out == ""
@@ -796,18 +810,19 @@ test "a band that's too long and too deep to go across exits with 1" {
 
 test "on one-way fabric, a band in one piece is cut across or else exits with 1" {
   option = each("--buy", "--all-rows")
-  expect run_on(one_piece_job_with([("false", "true"), ("120", "108.1")]), [option]) == 1
+  one_way = changed(one_piece_job, [("fabrics.red.one_way", "true")])
+  expect run_on(changed(one_way, [("sizes.XL.waist_cm", "108.1")]), [option]) == 1
   expect Log.lines[0].starts_with("skirts: the XL band is 110.1 x 8.0 cm, and doesn't fit on red")
   expect Stdout.out == ""
 
-  expect run_on(one_piece_job_with([("false", "true"), ("120", "108")]), [option]) == 0
+  expect run_on(changed(one_way, [("sizes.XL.waist_cm", "108")]), [option]) == 0
   expect Stdout.out.contains("1 x XL band         110.0 x 8.0 cm\n")
 }
 
 test "a bad one_piece, or one on a circle, exits with 1" {
   job = each(
-    one_piece_job_with([("true", `"yes"`)]),
-    small_job_with(`"segments": 4`, `"segments": 4, "one_piece": true`),
+    changed(one_piece_job, [("design.tiers.0.one_piece", `"yes"`)]),
+    changed(small_job, [("design.tiers.0.one_piece", "true")]),
   )
   expect run_on(job) == 1
   expect Log.lines[0].starts_with("skirts: design.tiers[0].one_piece: ")

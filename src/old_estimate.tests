@@ -1,7 +1,7 @@
 import glue
 import math { pi }
 import ./jobs { JobChoice }
-import ./samples { small_job, small_job_with }
+import ./samples { changed, small_job }
 import ./workshop { Design, SkirtSize }
 
 // Each flare is a ring with radii of 10.14 and 52.14 cm, so three cover 24,653 cm², and
@@ -74,5 +74,5 @@ test "it's the area over the width, plus a tenth, rounded up to a centimeter" (c
 
 // The waist has a radius of 11.1 cm.
 test "an allowance that's wider than the waist's hole only fills it" {
-  expect_area_over_width(workshop.read(small_job_with(`"seam_cm": 1`, `"seam_cm": 20`)))
+  expect_area_over_width(workshop.read(changed(small_job, [("design.seam_cm", "20")])))
 }

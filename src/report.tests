@@ -5,7 +5,7 @@ import ./labels
 import ./model { Pattern }
 import ./old_estimate { OldEstimator }
 import ./page { Lack, Mark, Page }
-import ./samples { small_job, small_job_with, small_job_with_red }
+import ./samples { all_red_job, changed, small_job }
 import ./workshop { Refusal }
 
 pub fn report_on(source: [u8]) -> Text {
@@ -15,8 +15,8 @@ pub fn report_on(source: [u8]) -> Text {
 }
 
 test "a job with no orders needs no cloth" {
-  (before_orders, _) = small_job.cut_text(`"orders"`)
-  expect report_on(before_orders + `"orders": {}}`) == """
+  source = changed(small_job, [("orders", `{}`)])
+  expect report_on(source) == """
     Color  Old estimate  Cutting length     Difference
     red         0.000 m         0.000 m  0.000 m spare
     gold        0.000 m         0.000 m  0.000 m spare
@@ -28,15 +28,18 @@ test "a job with no orders needs no cloth" {
 
 // Any other failure, such as one in Python, fails these tests, as does a panic.
 test "a job at the ends of its ranges is reported or refused" {
-  source = small_job
-    .replace(`"seam_cm": 1`, `"seam_cm": ` + each("0", "100000000"))
-    .replace(`"waist_cm": 70`, `"waist_cm": ` + each("0.1", "100000000"))
-    .replace("[40, 15]", each("[0.1, 0.1]", "[10000000, 99999000]"))
-    .replace(`360, "segments": 4`, each(`1, "segments": 1`, `1000000000, "segments": 333333333`))
-    .replace(`"fullness": 2`, `"fullness": ` + each("1", "10000000"))
-    .replace(`"width_cm": 140`, `"width_cm": ` + each("4.1", "100000000"))
-    .replace(`"width_cm": 150`, `"width_cm": ` + each("2.1", "100000000"))
-    .replace(`"M": 2`, `"M": ` + each("1", "999999999"))
+  (degrees, segments) = each(("1", "1"), ("1000000000", "333333333"))
+  source = changed(small_job, [
+    ("design.seam_cm", each("0", "100000000")),
+    ("design.tiers.0.degrees", degrees),
+    ("design.tiers.0.segments", segments),
+    ("design.tiers.1.fullness", each("1", "10000000")),
+    ("sizes.M.waist_cm", each("0.1", "100000000")),
+    ("sizes.M.depths_cm", each("[0.1, 0.1]", "[10000000, 99999000]")),
+    ("fabrics.red.width_cm", each("4.1", "100000000")),
+    ("fabrics.gold.width_cm", each("2.1", "100000000")),
+    ("orders.Ana.skirts.M", each("1", "999999999")),
+  ])
   _ = report_on(source) catch Refusal(_) { "" }
 }
 
@@ -49,7 +52,7 @@ test "a damaged job is reported or refused" (position: u16, new_byte: u8?) {
 
 // The frill is 450 cm: three spans of 134, and a strip of 50 that fits beside a segment.
 test "a strip beside a segment has a line of its own" {
-  source = small_job_with(`"gold"]`, `"red"]`).replace(`"fullness": 2`, `"fullness": 1.4`)
+  source = changed(all_red_job(), [("design.tiers.1.fullness", "1.4")])
   expect report_on(source).ends_with("""
      Rows  Starting at     Each  Pieces in each row  Across x along
       1-3      0.000 m  45.7 cm  1 x M flare         75.2 x 45.7 cm
@@ -63,17 +66,17 @@ test "a strip beside a segment has a line of its own" {
 }
 
 test "any of the fields for --buy adds a last line, and changes nothing else" {
-  field = each(
-    `"bolt_cm": 0.1`,
-    `"step_cm": 0.1`,
-    `"step_cm": 500`,
-    `"shelf_cm": []`,
-    `"shelf_cm": [10000]`,
-    `"shrink_percent": 0`,
-    `"shrink_percent": 50`,
+  (field, value) = each(
+    ("bolt_cm", "0.1"),
+    ("step_cm", "0.1"),
+    ("step_cm", "500"),
+    ("shelf_cm", "[]"),
+    ("shelf_cm", "[10000]"),
+    ("shrink_percent", "0"),
+    ("shrink_percent", "50"),
   )
-  on_gold = small_job_with(`"one_way": false`, `"one_way": false, ` + field)
-  expect report_on(each(small_job_with_red(field), on_gold))
+  color = each("red", "gold")
+  expect report_on(changed(small_job, [("fabrics.{color}.{field}", value)]))
     == report_on(small_job) + "\nBolts, shelf and shrinkage aren't counted here: see --buy.\n"
 }
 

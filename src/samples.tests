@@ -1,5 +1,7 @@
-// A job that's small enough to work out by hand, for the other tests to vary.
+// Jobs that are small enough to work out by hand, and ways for the other tests to vary them.
+import json
 
+// Two orders for skirts with a flare in one-way red, and a frill in gold.
 pub const small_job = """
   \{
     "design": \{"seam_cm": 1, "hem_cm": 2, "tiers": [
@@ -18,14 +20,15 @@ pub const small_job = """
   }
   """
 
-pub fn small_job_with(part: Str, replacement: Str) -> Text {
-  expect small_job.contains(part)
-  small_job.replace(part, replacement)
+// The small job, with more fields on its red fabric. They go in as written, even if they aren't
+// JSON.
+pub fn small_job_with_red(fields: Str) -> Text {
+  small_job.replace(`"one_way": true`, `"one_way": true, ` + fields)
 }
 
-// The small job, with more fields on its red fabric.
-pub fn small_job_with_red(fields: Str) -> Text {
-  small_job_with(`"one_way": true`, `"one_way": true, ` + fields)
+// The small job, with its frills in red too.
+pub fn all_red_job() -> Text {
+  changed(small_job, [("orders.Ana.colors.1", `"red"`), ("orders.Bia.colors.1", `"red"`)])
 }
 
 // The skirts are just a band in one piece, on fabric that has 110 cm between its selvages.
@@ -43,12 +46,30 @@ pub const one_piece_job = """
   }
   """
 
-pub fn one_piece_job_with(changes: [(Str, Str)]) -> Text {
-  var job: Text = one_piece_job
-  for (part, replacement) in changes {
-    expect job.contains(part)
-    job = job.replace(part, replacement)
+// Sets or adds each field, given its path and its JSON, as in `("sizes.M.depths_cm.0", "4.5")`.
+pub fn changed(job: Str, fields: [(Text, Text)]) -> Text {
+  var tree = parsed(job)
+  for (path, value) in fields {
+    steps = path.split('.').list()
+
+    // Or the path is misspelled.
+    expect tree.edit_at(steps[..steps.size - 1], _ => true) is not none
+    expect tree.put_at(steps, parsed(value))
   }
 
-  job
+  tree.json()
 }
+
+pub fn without(job: Str, path: Str) -> Text {
+  var tree = parsed(job)
+  expect tree.remove_at(path.split('.').list()) is not none
+  tree.json()
+}
+
+// Renames a tier, size, color or order wherever it's used. `new_name` may have JSON's escapes.
+pub fn renamed(job: Str, name: Str, new_name: Str) -> Text {
+  expect job.contains("\"{name}\"")
+  job.replace("\"{name}\"", "\"{new_name}\"")
+}
+
+fn parsed(text: Str) -> json.Tree { json.Tree.read_json(text) else panic("{text} isn't JSON") }

@@ -4,14 +4,14 @@ import ./cutter { all_needed, cut_from }
 import ./jobs { JobChoice, SupplyChoice }
 import ./model { Pattern }
 import ./page
-import ./samples { small_job, small_job_with_red }
+import ./samples { changed, small_job, small_job_with_red }
 import ./workshop { Fabric, Refusal, Workshop }
 
 fn shopping_list_for(source: [u8]) -> Text { write(shopping.list(workshop.read(source))) }
 
 test "a job with no orders has nothing to buy" {
-  (before_orders, _) = small_job.cut_text(`"orders"`)
-  expect shopping_list_for(before_orders + `"orders": {}}`) == """
+  source = changed(small_job, [("orders", `{}`)])
+  expect shopping_list_for(source) == """
     Color  From shelf  Whole bolts  Cut length   To buy
     red       0.000 m         none     0.000 m  0.000 m
     gold      0.000 m         none     0.000 m  0.000 m
@@ -29,10 +29,11 @@ test "a supply at the ends of its ranges is listed or refused" {
   // The last two come to just under a billion km.
   (depth, skirts) =
     each(("0.1", 1), ("0.1", 500_000_000), ("49999997", 999_999), ("99997", 499_000_000))
-  source = banded.job(
+  job = banded.job(
     [banded.fabric("red", fields)],
     [banded.order("Ana", band: "red", frill: "red", skirts: skirts)],
-  ).replace("[4, 37]", "[0.1, {depth}]")
+  )
+  source = changed(job, [("sizes.M.depths_cm", "[0.1, {depth}]")])
   _ = shopping_list_for(source) catch Refusal(refusal) {
     expect refusal.message.contains("doesn't fit on a bolt")
     ""

@@ -1,9 +1,12 @@
-import ./samples { small_job, small_job_with, small_job_with_red }
+import ./samples { changed, renamed, small_job, small_job_with_red, without }
 
-fn refusal(part: Str, replacement: Str) -> Text {
-  _ = read(small_job_with(part, replacement)) catch e { return e.message }
+fn refusal(source: Str) -> Text {
+  _ = read(source) catch e { return e.message }
   "accepted"
 }
+
+// What's said of the small job, when one of its fields has this value.
+fn refusal_for(path: Str, value: Str) -> Text { refusal(changed(small_job, [(path, value)])) }
 
 test "a job is read in the order that it's written" {
   workshop = read(small_job)
@@ -14,56 +17,61 @@ test "a job is read in the order that it's written" {
 }
 
 test "tiers that share a name are read as they're written" {
-  tiers = read(small_job_with("flare", "frill")).design.tiers
+  tiers = read(renamed(small_job, "flare", "frill")).design.tiers
   expect tiers.map(tier => copy tier.title()) == ["frill", "frill"]
 }
 
 test "sizes and orders have to match the rest of the job" {
-  expect refusal("[40, 15]", "[40]") == "size M needs 2 depths, one for each tier"
-  expect refusal(`["red", "gold"]`, `["red"]`) == "order Ana needs 2 colors, one for each tier"
-  expect refusal(`"gold"]`, `"Gold"]`) == "order Ana uses the color Gold, which isn't in fabrics"
-  expect refusal(`"M": 1`, `"XL": 1`) == "order Bia uses the size XL, which isn't in sizes"
+  expect refusal_for("sizes.M.depths_cm", "[40]") == "size M needs 2 depths, one for each tier"
+  expect refusal_for("orders.Ana.colors", `["red"]`)
+    == "order Ana needs 2 colors, one for each tier"
+  expect refusal_for("orders.Ana.colors.1", `"Gold"`)
+    == "order Ana uses the color Gold, which isn't in fabrics"
+  expect refusal_for("orders.Bia.skirts", `{"XL": 1}`)
+    == "order Bia uses the size XL, which isn't in sizes"
 }
 
 test "an order has to spell its sizes and colors exactly, even their spaces" {
-  expect refusal(`"gold"]`, `"gold "]`) == "order Ana uses the color gold , which isn't in fabrics"
-  expect refusal(`"M": 1`, `" M": 1`) == "order Bia uses the size  M, which isn't in sizes"
+  expect refusal_for("orders.Ana.colors.1", `"gold "`)
+    == "order Ana uses the color gold , which isn't in fabrics"
+  expect refusal_for("orders.Bia.skirts", `{" M": 1}`)
+    == "order Bia uses the size  M, which isn't in sizes"
 }
 
 test "the message for names that read alike shows where they differ" {
-  expect refusal("Bia", `A\u00a0n\ta\udb40\udc01`)
+  expect refusal(renamed(small_job, "Bia", `A\u00a0n\ta\udb40\udc01`))
     == `orders: "Ana" and "A<U+00A0>n<U+0009>a<U+E0001>" are both Ana, `
       + "once spaces and invisible characters are left out"
 }
 
 test "no other look-alikes are refused, and sections may share a name" {
-  expect refusal("Bia", each("ana", "An\u{430}", "red", "M")) == "accepted"
-  expect read(small_job.replace("Ana", "Zo\u{eb}").replace("Bia", "Zoe\u{308}")) succeeds
+  expect refusal(renamed(small_job, "Bia", each("ana", "An\u{430}", "red", "M"))) == "accepted"
+  expect read(renamed(renamed(small_job, "Ana", "Zo\u{eb}"), "Bia", "Zoe\u{308}")) succeeds
 }
 
 test "impossible measurements are refused" {
-  expect refusal(`"selvage_cm": 2`, `"selvage_cm": 70`)
+  expect refusal_for("fabrics.red.selvage_cm", "70")
     == "fabrics.red: has nothing left between its selvages"
-  expect refusal(`"segments": 4`, `"segments": 1`)
+  expect refusal_for("design.tiers.0.segments", "1")
     == "design.tiers[0]: needs a segment for every 180 degrees"
-  expect refusal(`"fullness": 2`, `"fullness": 0.9`)
+  expect refusal_for("design.tiers.1.fullness", "0.9")
     == "design.tiers[1].fullness: must be 1 to 10000000"
-  expect refusal(`"waist_cm": 70`, `"waist_cm": 0`) == "sizes.M.waist_cm: must be 0.1 to 100000000"
-  expect refusal(`"waist_cm": 70`, `"waist_cm": 70.25`)
+  expect refusal_for("sizes.M.waist_cm", "0") == "sizes.M.waist_cm: must be 0.1 to 100000000"
+  expect refusal_for("sizes.M.waist_cm", "70.25")
     == "sizes.M.waist_cm: must have at most 1 digits after the point"
-  expect refusal(`"M": 1`, `"M": -1`) == "orders.Bia.skirts.M: must be 1 to 1000000000"
+  expect refusal_for("orders.Bia.skirts.M", "-1") == "orders.Bia.skirts.M: must be 1 to 1000000000"
 }
 
 test "a blank name is refused, with where it is" {
-  expect refusal("Bia", "") == "orders.: its name can't be blank"
-  expect refusal("frill", " ") == "design.tiers[1].name: can't be blank"
+  expect refusal(renamed(small_job, "Bia", "")) == "orders.: its name can't be blank"
+  expect refusal(renamed(small_job, "frill", " ")) == "design.tiers[1].name: can't be blank"
 }
 
 test "nothing is guessed or silently dropped" {
-  expect refusal(`, "one_way": true`, "") == "fabrics.red.one_way: is needed"
-  expect refusal(`"one_way": true`, `"one_way": true, "nap": true`)
+  expect refusal(without(small_job, "fabrics.red.one_way")) == "fabrics.red.one_way: is needed"
+  expect refusal(small_job_with_red(`"nap": true`))
     == "fabrics.red.nap: line 8: the name at column 64 isn't allowed here"
-  expect refusal(`"Bia"`, `"Ana"`) == "orders.Ana: appears twice"
+  expect refusal(renamed(small_job, "Bia", "Ana")) == "orders.Ana: appears twice"
 }
 
 fn red_with(fields: Str) -> Fabric {
@@ -87,27 +95,35 @@ test "a bad bolt, step, shelf or shrinkage is refused by name" {
     ("shrink_percent", ["-0.1", "50.1", "2.25", "null", "true", `"3%"`]),
   ] {
     for value in values {
-      message = refusal(`"one_way": true`, "\"one_way\": true, \"{field}\": {value}")
+      message = refusal_for("fabrics.red.{field}", value)
       expect message.starts_with("fabrics.red.{field}")
     }
   }
 }
 
 test "a ruffle may be in one piece, and by default it isn't" {
-  (field, one_piece) =
-    each(("", false), (`, "one_piece": false`, false), (`, "one_piece": true`, true))
-  tiers = read(small_job_with(`"fullness": 2`, `"fullness": 2` + field)).design.tiers
-  expect tiers[1] == :ruffle(Ruffle { name: "frill", fullness: 2, one_piece })
+  written: Bool? = each(none, some(false), some(true))
+  fields: List<(Text, Text)> = if written is some(value) {
+    [("design.tiers.1.one_piece", "{value}")]
+  } else {
+    []
+  }
+
+  tiers = read(changed(small_job, fields)).design.tiers
+  expect tiers[1] == :ruffle(Ruffle { name: "frill", fullness: 2, one_piece: written == true })
 }
 
 test "a one_piece that isn't true or false is refused by name" {
   value = each(`"yes"`, `"true"`, `"false"`, `""`, "1", "0", "null", "[true]", "\{}")
-  message = refusal(`"fullness": 2`, `"fullness": 2, "one_piece": ` + value)
+  message = refusal_for("design.tiers.1.one_piece", value)
   expect message.starts_with("design.tiers[1].one_piece: ")
 }
 
 test "one_piece on a circle is refused by name, before or after its shape" {
   field = `"one_piece": ` + each("true", "false", "null")
-  next = each(`"name": "flare"`, `"segments": 4`)
-  expect refusal(next, "{field}, {next}").starts_with("design.tiers[0].one_piece: ")
+  flare = each(
+    `{` + field + `, "name": "flare", "shape": "circle", "degrees": 360, "segments": 4}`,
+    `{"name": "flare", "shape": "circle", "degrees": 360, ` + field + `, "segments": 4}`,
+  )
+  expect refusal_for("design.tiers.0", flare).starts_with("design.tiers[0].one_piece: ")
 }
