@@ -1,251 +1,23 @@
 import glue
 import sim
-import system { FakeDisk, FakeEnv, FakeLog, FakeStdout }
 import ./banded
 import ./old_estimate { OldEstimator }
-import ./page
 import ./samples { changed, one_piece_job, renamed, small_job, without }
 import ./workshop { Workshop }
 
-with Env = FakeEnv.new(),
-  Fs, Disk = FakeDisk.new(),
-  Log = FakeLog.new(),
-  Stdout, Console = FakeStdout.new()
+with main
 
-fn run_on(job: Str, options: List<Text> = []) -> u8 {
+// Runs the command on this job, and returns its exit code.
+pub fn run_on(job: Str, options: List<Text> = []) -> u8 {
   Fs.files["job.json"] = copy job.bytes
   Env.arguments = options + ["job.json"]
   main()
-}
-
-test "the purchases are compared by color, with the rows behind each shortfall" {
-  expect run_on(small_job) == 0
-  expect Stdout.out == """
-    Color  Old estimate  Cutting length     Difference
-    red         1.940 m         5.484 m  3.544 m SHORT
-    gold        2.550 m         2.520 m  0.030 m spare
-
-    2 of 2 orders would have run short
-    Order  Color  Piece          Cut size  Missing
-    Ana    red    M flare  75.2 x 45.7 cm   4 of 8
-    Bia    red    M flare  75.2 x 45.7 cm   4 of 4
-
-    Cutting rows in red (136.0 cm usable, one way)
-    Rows  Starting at     Each  Pieces in each row  Across x along
-     1-4      0.000 m  45.7 cm  1 x M flare         75.2 x 45.7 cm
-    --- the old estimate runs out at 1.940 m ---
-    5-12      1.828 m  45.7 cm  1 x M flare         75.2 x 45.7 cm
-
-    """
-}
-
-test "with enough of every color, no order is short and no rows are shown" {
-  OldEstimator.estimate.answer_next(:ok(Map.of_pairs([("red", 5484), ("gold", 2520)])))
-  expect run_on(small_job) == 0
-  expect Stdout.out == """
-    Color  Old estimate  Cutting length     Difference
-    red         5.484 m         5.484 m  0.000 m spare
-    gold        2.520 m         2.520 m  0.000 m spare
-
-    No order would have run short.
-
-    """
-}
-
-test "an order is listed once, with all its colors, and one that's covered isn't" {
-  OldEstimator.estimate.answer_next(:ok(Map.of_pairs([("red", 5483), ("gold", 2519)])))
-  expect run_on(small_job) == 0
-  expect Stdout.out.contains("""
-    1 of 2 orders would have run short
-    Order  Color  Piece          Cut size  Missing
-    Bia    red    M flare  75.2 x 45.7 cm   1 of 4
-           gold   M frill  60.8 x 18.0 cm   1 of 1
-
-    """)
-}
-
-test "--all-rows shows the colors that have enough too" {
-  Fs.files["job.json"] = copy small_job.bytes
-  Env.arguments = ["--all-rows", "job.json"]
-  expect main() == 0
-  expect Stdout.out.contains("""
-    Cutting rows in gold (148.0 cm usable, any way)
-    Rows  Starting at     Each  Pieces in each row  Across x along
-    1-12      0.000 m  18.0 cm  1 x M frill         148.0 x 18.0 cm
-      13      2.160 m  18.0 cm  2 x M frill         60.8 x 18.0 cm
-      14      2.340 m  18.0 cm  1 x M frill         60.8 x 18.0 cm
-
-    """)
-}
-
-test "turned pieces are shown as they lie" {
-  any_way = changed(small_job, [("fabrics.red.one_way", "false")])
-  expect run_on(any_way) == 0
-  expect Stdout.out.contains("2 x M flare         45.7 x 75.2 cm  sideways\n")
-  expect run_on(changed(any_way, [("fabrics.red.width_cm", "140.7")])) == 0
-  expect Stdout.out.contains("2 x M flare         75.2 x 45.7 cm  head to tail, every 61.5 cm\n")
-}
-
-// In rows of their own, the M flares would take less cloth sideways. Upright, they share with the
-// S.
-test "segments aren't turned if the color's rows are shorter with them upright" {
-  job = """
-    \{
-      "design": \{"seam_cm": 1, "hem_cm": 2, "tiers": [
-        \{"name": "band", "shape": "ruffle", "fullness": 1.05},
-        \{"name": "flare", "shape": "circle", "degrees": 720, "segments": 6},
-        \{"name": "flounce", "shape": "ruffle", "fullness": 1.5},
-        \{"name": "frill", "shape": "ruffle", "fullness": 1.25}
-      ]},
-      "sizes": \{
-        "S": \{"waist_cm": 64, "depths_cm": [4, 31, 13, 25]},
-        "M": \{"waist_cm": 76, "depths_cm": [4, 33, 15, 27]}
-      },
-      "fabrics": \{"red": \{"width_cm": 140, "selvage_cm": 1, "one_way": false}},
-      "orders": \{"Ana": \{"colors": ["red", "red", "red", "red"], "skirts": \{"S": 29, "M": 24}}}
-    }
-    """
-  expect run_on(job, ["--buy"]) == 0
-  expect Stdout.out == """
-    Color  From shelf  Whole bolts  Cut length     To buy
-    red       0.000 m         none   210.289 m  210.289 m
-
-    Cutting rows in red (138.0 cm usable, any way)
-    Cut length: 210.289 m, 210.289 m washed, 0.000 m left
-       Rows  Starting at     Each  Pieces in each row  Across x along
-      1-144      0.000 m  38.6 cm  1 x M flare         70.9 x 38.6 cm
-                                   1 x S flare         65.7 x 36.1 cm
-    145-159     55.584 m  36.1 cm  2 x S flare         65.7 x 36.1 cm
-    160-303     60.999 m  30.0 cm  1 x M frill         138.0 x 30.0 cm
-    304-317    104.199 m  30.0 cm  1 x M frill         113.3 x 30.0 cm
-                                   2 x S flounce       12.0 x 15.0 cm
-        318    108.399 m  30.0 cm  1 x M frill         113.3 x 30.0 cm
-                                   1 x S flounce       12.0 x 15.0 cm
-    319-327    108.699 m  30.0 cm  1 x M frill         113.3 x 30.0 cm
-    328-501    111.399 m  28.0 cm  1 x S frill         138.0 x 28.0 cm
-    502-510    160.119 m  28.0 cm  3 x S frill         42.5 x 28.0 cm
-        511    162.639 m  28.0 cm  2 x S frill         42.5 x 28.0 cm
-    512-631    162.919 m  17.0 cm  1 x M flounce       138.0 x 17.0 cm
-    632-643    183.319 m  17.0 cm  2 x M flounce       63.8 x 17.0 cm
-    644-759    185.359 m  15.0 cm  1 x S flounce       138.0 x 15.0 cm
-    760-788    202.759 m  15.0 cm  1 x S flounce       133.2 x 15.0 cm
-    789-812    207.109 m   6.0 cm  1 x M band          81.8 x 6.0 cm
-    813-841    208.549 m   6.0 cm  1 x S band          69.2 x 6.0 cm
-
-    """
-
-  for one_way in ["false", "true"] {
-    Stdout.out.clear()
-    expect run_on(changed(job, [("fabrics.red.one_way", one_way)])) == 0
-    expect page.read(Stdout.out.utf8_lossy()).colors[0].length == 210_289
-  }
-}
-
-test "a name can't send control codes to the terminal" {
-  job = renamed(renamed(small_job, "red", `re\u001bd`), "M", `M\n`)
-  expect run_on(job) == 0
-  expect Stdout.out.contains("Cutting rows in re\u{fffd}d")
-  expect Stdout.out.contains("1 x M\u{fffd} flare")
-  expect not Stdout.out.has(0x1b)
 }
 
 test "a mistake in the job exits with 1" {
   expect run_on(changed(small_job, [("orders.Bia.skirts", `{"XL": 1}`)])) == 1
   expect Log.lines == ["skirts: order Bia uses the size XL, which isn't in sizes"]
   expect Stdout.out == ""
-}
-
-// A line with no name continues the order above it, so this order's losses would read as Ana's.
-test "an order with no name is refused" {
-  expect run_on(renamed(small_job, "Bia", "")) == 1
-  expect Stdout.out == ""
-}
-
-test "two sizes that only differ by a zero-width space are refused" {
-  joined = without(one_piece_job, "design.tiers.0.one_piece")
-  job = renamed(renamed(joined, "M", "Medium"), "XL", `Medium\u200b`)
-  expect run_on(job, each(["--all-rows"], ["--buy"])) == 1
-  expect Log.lines == [
-    `skirts: sizes: "Medium" and "Medium<U+200B>" are both Medium, `
-      + "once spaces and invisible characters are left out",
-  ]
-  expect Stdout.out == ""
-}
-
-test "two colors that only differ by a space are refused, even if one isn't ordered" {
-  job = banded.job(
-    [banded.fabric("scarlet", `"step_cm": 1`), banded.fabric("scarlet ", `"step_cm": 1`)],
-    [banded.order("Ana", band: "scarlet", frill: "scarlet", skirts: 3)],
-  )
-  expect run_on(job, each(["--all-rows"], ["--buy"])) == 1
-  expect Log.lines == [
-    `skirts: fabrics: "scarlet" and "scarlet " are both scarlet, `
-      + "once spaces and invisible characters are left out",
-  ]
-  expect Stdout.out == ""
-}
-
-// What a name may be made of, such as one that's pasted from a spreadsheet or a web page.
-table Mark         | text: Str  | shows: Bool {
-  letter           | "Q"        | true
-  ideograph        | "紅"       | true
-  symbol           | "#"        | true
-  space            | " "        | false
-  no_break_space   | "\u{a0}"   | false
-  wide_space       | "\u{3000}" | false
-  soft_hyphen      | "\u{ad}"   | false
-  zero_width_space | "\u{200b}" | false
-  direction_mark   | "\u{200e}" | false
-  byte_order_mark  | "\u{feff}" | false
-}
-
-test "a name is refused unless it shows on the line for its loss" (marks: [Mark?; 3]) {
-  used = marks.filter_map(mark => mark)
-  name = used.map(mark => mark.text).join("")
-  exit_code = run_on(renamed(small_job, each("Bia", "red", "M", "flare"), name))
-  shown = used.first_where(mark => mark.shows) else {
-    expect (exit_code, Stdout.out) == (1, "")
-    return
-  }
-
-  expect exit_code == 0
-  expect Stdout.out.lines().any(line => line.ends_with("4 of 4") and line.contains(shown.text))
-}
-
-test "two names in a section are refused exactly when what shows of them is the same" (
-  marks: [[Mark?; 3]; 2],
-) {
-  // The first name is QQ and the second is QQ or Qq, with any marks around and between the letters.
-  letters = ["Q", each("Q", "q")]
-  var names = List<Text>(), seen = List<Text>()
-  for index, around in marks {
-    all = around.map(mark => mark?.text else "")
-    shown = around.map(mark => if mark is some(used) and used.shows { used.text } else { "" })
-    names.push("{all[0]}Q{all[1]}{letters[index]}{all[2]}")
-    seen.push("{shown[0]}Q{shown[1]}{letters[index]}{shown[2]}")
-  }
-
-  if names[0] == names[1] { return }  // A name that's repeated exactly has its own message.
-  (section, entry) = each(
-    ("sizes", `{"waist_cm": 70, "depths_cm": [40, 15]}`),
-    ("fabrics", `{"width_cm": 140, "selvage_cm": 2, "one_way": true}`),
-    ("orders", `{"colors": ["red", "gold"], "skirts": {}}`),
-  )
-  job = changed(small_job, names.map(name => ("{section}.{name}", copy entry)))
-  exit_code = run_on(job, ["--buy"])
-  expect exit_code == if seen[0] == seen[1] { 1 } else { 0 }
-  if exit_code == 1 {
-    expect Log.lines[0].starts_with("skirts: {section}: ")
-    expect Log.lines[0].contains(" are both {seen[0]}, ")
-  }
-}
-
-test "without --all-rows, every color that's short has its rows, and no other" {
-  (red, gold) = (each(5483, 5484), each(2519, 2520))
-  OldEstimator.estimate.answer_next(:ok(Map.of_pairs([("red", Size(red)), ("gold", Size(gold))])))
-  expect run_on(small_job) == 0
-  expect Stdout.out.contains("Cutting rows in red") == (red < 5484)
-  expect Stdout.out.contains("Cutting rows in gold") == (gold < 2520)
 }
 
 test "a wrong command line exits with 2" {
@@ -519,13 +291,6 @@ test "too much shrinkage exits with 1, with or without --buy" {
   expect run_on(job, each(["--buy"], ["--all-rows"])) == 1
   expect Log.lines == ["skirts: fabrics.red.shrink_percent: must be 0 to 50"]
   expect Stdout.out == ""
-}
-
-test "a name can't send control codes to the terminal through --buy" {
-  job = renamed(renamed(small_job, "red", `re\u001bd`), "M", `M\u001b`)
-  expect run_on(job, ["--buy"]) == 0
-  expect Stdout.out.contains("Cutting rows in re\u{fffd}d")
-  expect not Stdout.out.has(0x1b)
 }
 
 test "a band in one piece that's too long to go across lies sideways" {
@@ -858,40 +623,6 @@ test "bands in one piece that fit across each take a row, though turning them wo
     """
 }
 
-test "segments that nest are only called head to tail where a row has two or more" {
-  job = """
-    \{
-      "design": \{"seam_cm": 1, "hem_cm": 2, "tiers": [
-        \{"name": "flare", "shape": "circle", "degrees": 360, "segments": 8},
-        \{"name": "frill", "shape": "ruffle", "fullness": 1.25}
-      ]},
-      "sizes": \{"M": \{"waist_cm": 82, "depths_cm": [20, 21]}},
-      "fabrics": \{"red": \{"width_cm": 150, "selvage_cm": 1, "one_way": false}},
-      "orders": \{"Ana": \{"colors": ["red", "red"], "skirts": \{"M": 2}}}
-    }
-    """
-  expect run_on(job, ["--all-rows"]) == 0
-  expect Stdout.out == """
-    Color  Old estimate  Cutting length     Difference
-    red         1.390 m         1.659 m  0.269 m SHORT
-
-    1 of 1 order would have run short
-    Order  Color  Piece          Cut size  Missing
-    Ana    red    M flare  28.0 x 23.3 cm  8 of 16
-
-    Cutting rows in red (148.0 cm usable, any way)
-    Rows  Starting at     Each  Pieces in each row  Across x along
-     1-2      0.000 m  24.0 cm  1 x M frill         148.0 x 24.0 cm
-     3-4      0.480 m  24.0 cm  1 x M frill         115.7 x 24.0 cm
-                                1 x M flare         28.0 x 23.3 cm
-       5      0.960 m  23.3 cm  6 x M flare         28.0 x 23.3 cm   head to tail, every 20.8 cm
-    --- the old estimate runs out at 1.390 m ---
-       6      1.193 m  23.3 cm  6 x M flare         28.0 x 23.3 cm   head to tail, every 20.8 cm
-       7      1.426 m  23.3 cm  2 x M flare         28.0 x 23.3 cm   head to tail, every 20.8 cm
-
-    """
-}
-
 test "nothing is stacked beside a sideways segment" {
   job = """
     \{
@@ -929,42 +660,6 @@ test "nothing is stacked beside a sideways segment" {
      4-8      3.526 m   19.0 cm  1 x XL frill        148.0 x 19.0 cm
     9-12      4.476 m   11.0 cm  1 x S frill         148.0 x 11.0 cm
       13      4.916 m   11.0 cm  2 x S frill         13.5 x 11.0 cm
-
-    """
-}
-
-test "when two tiers share a name, every tier is numbered on the page" {
-  job = """
-    \{
-      "design": \{"seam_cm": 1, "hem_cm": 2, "tiers": [
-        \{"name": "band", "shape": "ruffle", "fullness": 1},
-        \{"name": "frill", "shape": "ruffle", "fullness": 1.5},
-        \{"name": "frill", "shape": "ruffle", "fullness": 1.5}
-      ]},
-      "sizes": \{"M": \{"waist_cm": 76, "depths_cm": [4, 20, 15]}},
-      "fabrics": \{"red": \{"width_cm": 112, "selvage_cm": 1, "one_way": false}},
-      "orders": \{"Ana": \{"colors": ["red", "red", "red"], "skirts": \{"M": 2}}}
-    }
-    """
-  expect run_on(job, ["--all-rows"]) == 0
-  expect Stdout.out == """
-    Color  Old estimate  Cutting length     Difference
-    red         1.190 m         1.320 m  0.130 m SHORT
-
-    1 of 1 order would have run short
-    Order  Color  Piece                   Cut size  Missing
-    Ana    red    M band (tier 1)    78.0 x 6.0 cm   2 of 2
-           red    M frill (tier 3)  65.0 x 18.0 cm   1 of 2
-
-    Cutting rows in red (110.0 cm usable, any way)
-    Rows  Starting at     Each  Pieces in each row    Across x along
-     1-2      0.000 m  22.0 cm  1 x M frill (tier 2)  106.0 x 22.0 cm
-       3      0.440 m  22.0 cm  2 x M frill (tier 2)  12.0 x 22.0 cm
-                                1 x M frill (tier 3)  65.0 x 18.0 cm
-     4-5      0.660 m  18.0 cm  1 x M frill (tier 3)  110.0 x 18.0 cm
-    --- the old estimate runs out at 1.190 m ---
-       6      1.020 m  18.0 cm  1 x M frill (tier 3)  65.0 x 18.0 cm
-     7-8      1.200 m   6.0 cm  1 x M band (tier 1)   78.0 x 6.0 cm
 
     """
 }
@@ -1014,47 +709,6 @@ test "a band that's too long to go across one-way fabric exits with 1" {
   expect Log.lines == [
     "skirts: the XL band is 122.0 x 7.0 cm, and doesn't fit on red (110.0 cm usable, one way): "
       + "set one_piece to false, or use wider fabric or fabric that isn't one-way",
-  ]
-  expect Stdout.out == ""
-}
-
-test "a segment that's too wide for one-way fabric exits with 1" {
-  job = """
-    \{
-      "design": \{"seam_cm": 1, "hem_cm": 2, "tiers": [
-        \{"name": "flare", "shape": "circle", "degrees": 360, "segments": 2}
-      ]},
-      "sizes": \{"M": \{"waist_cm": 76, "depths_cm": [60]}},
-      "fabrics": \{"red": \{"width_cm": 112, "selvage_cm": 1, "one_way": true}},
-      "orders": \{"Ana": \{"colors": ["red"], "skirts": \{"M": 1}}}
-    }
-    """
-  expect run_on(job, ["--buy"]) == 1
-  expect Log.lines == [
-    "skirts: the M flare is 148.2 x 75.1 cm, and doesn't fit on red (110.0 cm usable, one way): "
-      + "use more segments or wider fabric",
-  ]
-  expect Stdout.out == ""
-}
-
-test "two orders that only differ by the kind of space in them are refused" {
-  job = """
-    \{
-      "design": \{"seam_cm": 1, "hem_cm": 2, "tiers": [
-        \{"name": "band", "shape": "ruffle", "fullness": 1}
-      ]},
-      "sizes": \{"M": \{"waist_cm": 76, "depths_cm": [4]}},
-      "fabrics": \{"red": \{"width_cm": 112, "selvage_cm": 1, "one_way": false}},
-      "orders": \{
-        "Ana Lu": \{"colors": ["red"], "skirts": \{"M": 1}},
-        "Ana\\u00a0Lu": \{"colors": ["red"], "skirts": \{"M": 2}}
-      }
-    }
-    """
-  expect run_on(job) == 1
-  expect Log.lines == [
-    `skirts: orders: "Ana Lu" and "Ana<U+00A0>Lu" are both AnaLu, `
-      + "once spaces and invisible characters are left out",
   ]
   expect Stdout.out == ""
 }
