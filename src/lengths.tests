@@ -75,8 +75,8 @@ test "a billion alike rows are counted, and not gone through" {
     == ["1000000000 bolts of 40: 1x40", "166666666 bolts of 40: 6x6", "cut of 24: 4x6"]
 }
 
-// The rest of this file checks small, crowded cases against the ticket's steps, taken one row and
-// one bolt at a time. The rows come in any order, and may be as long as one another.
+// The rest of this file checks small, crowded cases against README.md's account of what to buy,
+// followed one row and one bolt at a time. The rows come in any order, and may be equally long.
 
 type Few = Int where 1 <= it <= 12
 type Short = Int where 1 <= it <= 45

@@ -1,5 +1,5 @@
-// A slow, plain account of what the skirts need, written from SPEC.md and NOTES.md. It shares only
-// `circle.segment` with the program, and circle.tests checks that against a segment's outline.
+// A slow, plain account of what the skirts need, written from SPEC.md, README.md and NOTES.md. It
+// shares only `circle.segment` with the program, which circle.tests checks against an outline.
 import math
 import ./circle
 import ./workshop { Fabric, SkirtSize, Workshop }
