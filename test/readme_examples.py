@@ -1,6 +1,7 @@
 #!/usr/bin/env python3
 """Checks that the built program does what README.md shows."""
 
+import re
 import sys
 import unittest
 from textwrap import dedent
@@ -19,37 +20,26 @@ def widest_gold(job):
 
 
 class ReadmeExamples(unittest.TestCase):
-    def assert_begins(self, page, expected):
-        lines = dedent(expected).strip("\n").splitlines()
-        self.assertEqual(page.splitlines()[: len(lines)], lines)
+    def assert_begins_as_shown(self, *arguments):
+        readme = (PROJECT / "README.md").read_text()
+        _, command, after = readme.partition(f"$ tmp/main {' '.join(arguments)}\n")
+        self.assertTrue(command, "README.md doesn't show this command")
+        shown = dedent(re.match(r"(?:\n?    .*\n)+", after)[0])
+        page = run_with(*arguments[:-1], PROJECT / arguments[-1])
+        self.assertEqual(page[: len(shown)], shown)
 
     def test_the_report_begins_as_shown(self):
-        self.assert_begins(run_with(CARNIVAL), """
-            Color      Old estimate  Cutting length      Difference
-            crimson        49.750 m       118.988 m  69.238 m SHORT
-            turquoise      96.440 m       127.234 m  30.794 m SHORT
-            gold          153.390 m       148.570 m   4.820 m spare
-
-            3 of 3 orders would have run short
-        """)
+        self.assert_begins_as_shown("examples/carnival.json")
 
     def test_only_all_rows_shows_the_color_that_has_enough(self):
         self.assertEqual(run_with(CARNIVAL).count("\nCutting rows in "), 2)
         self.assertEqual(run_with("--all-rows", CARNIVAL).count("\nCutting rows in "), 3)
 
     def test_the_shopping_list_begins_as_shown(self):
-        self.assert_begins(run_with("--buy", BOLTS), """
-            Color      From shelf   Whole bolts  Cut length     To buy
-            crimson       0.000 m  4 x 25.000 m    22.827 m  122.827 m
-            turquoise     0.000 m  5 x 25.000 m     6.500 m  131.500 m
-            gold          5.105 m  5 x 25.000 m    23.500 m  148.500 m
+        self.assert_begins_as_shown("--buy", "examples/bolts.json")
 
-            Cutting rows in crimson (136.0 cm usable, one way)
-            Bolt 1: 25.000 m, 24.250 m washed, 0.010 m left
-             Rows  Starting at     Each  Pieces in each row  Across x along
-             1-42      0.000 m  57.0 cm  1 x L flare         95.3 x 57.0 cm
-            43-47     23.940 m   6.0 cm  1 x L waistband     98.6 x 6.0 cm
-        """)
+    def test_the_bands_are_stacked_as_shown(self):
+        self.assert_begins_as_shown("--buy", "examples/bands.json")
 
     def test_the_fields_for_buy_only_add_a_last_line_to_the_report(self):
         last_line = "\nBolts, shelf and shrinkage aren't counted here: see --buy.\n"
