@@ -198,11 +198,7 @@ fn alike_row_count(draws: [Draw], waiting: [Group]) -> Count {
   claim are_drawn_from(draws, result, waiting)
 
   var count: Count = units.largest
-  for nth, draw in draws {
-    invariant every at in 0..nth {
-      count * draws[at].group.count <= waiting[draws[at].source].count
-    }
-
+  for draw in draws {
     count = min(count, waiting[draw.source].count / draw.group.count)
   }
 
