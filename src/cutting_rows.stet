@@ -205,7 +205,8 @@ fn alike_row_count(draws: [Draw], waiting: [Group]) -> Count {
   count
 }
 
-// With many sizes, a row takes from very few of the groups, so the rest are left where they are.
+// Takes the pieces for `row_count` rows out of `waiting`. With many sizes, a row draws on very few
+// of the groups, so the list is changed in place.
 fn take_out(edit waiting: List<Group>, draws: [Draw], row_count: Count) {
   proved require are_drawn_from(draws, row_count, waiting)
   claim every group in waiting { is_part_of(group, old waiting) }

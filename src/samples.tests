@@ -52,7 +52,7 @@ pub fn changed(job: Str, fields: [(Text, Text)]) -> Text {
   for (path, value) in fields {
     steps = path.split('.').list()
 
-    // Or the path is misspelled.
+    // Only the last step may be new, so that a misspelled size or color is noticed.
     expect tree.edit_at(steps[..steps.size - 1], _ => true) is not none
     expect tree.put_at(steps, parsed(value))
   }

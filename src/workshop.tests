@@ -102,15 +102,12 @@ test "a bad bolt, step, shelf or shrinkage is refused by name" {
 }
 
 test "a ruffle may be in one piece, and by default it isn't" {
-  written: Bool? = each(none, some(false), some(true))
-  fields: List<(Text, Text)> = if written is some(value) {
-    [("design.tiers.1.one_piece", "{value}")]
-  } else {
-    []
-  }
-
-  tiers = read(changed(small_job, fields)).design.tiers
-  expect tiers[1] == :ruffle(Ruffle { name: "frill", fullness: 2, one_piece: written == true })
+  (source, one_piece) = each(
+    (copy small_job, false),
+    (changed(small_job, [("design.tiers.1.one_piece", "false")]), false),
+    (changed(small_job, [("design.tiers.1.one_piece", "true")]), true),
+  )
+  expect read(source).design.tiers[1] == :ruffle(Ruffle { name: "frill", fullness: 2, one_piece })
 }
 
 test "a one_piece that isn't true or false is refused by name" {
